@@ -1,0 +1,94 @@
+// The controller: what its registers may hold, and the level that it computes from them.
+import half { F16 }
+
+pub const level_count = 1024
+pub const top_level = level_count - 1
+pub const knot_count = 16
+pub const span_count = knot_count - 1
+
+pub type Level = Int where 0 <= it <= top_level
+
+// Span n runs from knot n to knot n + 1.
+pub type SpanIndex = Int where 0 <= it < span_count
+
+// Both registers are in codes.
+pub data Knot { input: F16, output: F16 }
+
+pub fn Knot.rounded(input: F32, output: F32) -> Knot {
+  Knot { input: F16.from_f32(input), output: F16.from_f32(output) }
+}
+
+// A bank of registers that the controller can safely interpolate.
+pub type Registers { pub readonly knots: [Knot; knot_count] }
+  claim is_well_formed(@knots)
+
+spec fn is_well_formed(knots: [Knot; knot_count]) -> Bool {
+  knots[0].input.to_f32() == 0.0
+    and knots[15].input.to_f32() == 1023.0
+    and (every i in 0..15 { knots[i].input.to_f32() < knots[i + 1].input.to_f32() })
+    and (every knot in knots { is_writable(knot.input) and is_writable(knot.output) })
+}
+
+// Whether the sign bit is clear, and the exponent isn't that of an infinity or a NaN.
+spec fn is_writable(register: F16) -> Bool {
+  register.bits() >> 15 == 0 and (register.bits() >> 10) & 0b11111 != 0b11111
+}
+
+// Returns none if the knots break one of the controller's rules.
+pub fn Registers.of(knots: [Knot; knot_count]) -> Registers? {
+  claim (result is not none) == is_well_formed(knots)
+  claim if result is some(registers) { registers.knots == knots }
+
+  infinity_bits: u16 = 0x7C00  // Every NaN and every negative number has higher bits than this.
+  for knot in knots {
+    if max(knot.input.bits(), knot.output.bits()) >= infinity_bits { return none }
+  }
+
+  for span in 0..span_count {
+    if not (knots[span].input.to_f32() < knots[span + 1].input.to_f32()) { return none }
+  }
+
+  if knots[0].input.to_f32() != 0.0 { return none }
+  if knots[span_count].input.to_f32() != F32(top_level) { return none }
+  Registers { knots }
+}
+
+// A level on a knot belongs to the span that starts there, and the top level to the last span.
+pub fn Registers.span_of(self, level: Level) -> SpanIndex {
+  claim @knots[result].input.to_f32() <= F32(level)
+  claim F32(level) < @knots[result + 1].input.to_f32() or result == span_count - 1
+
+  var span: SpanIndex = 0
+  while span < span_count - 1 and @knots[span + 1].input.to_f32() <= F32(level) { span += 1 }
+  span
+}
+
+// Returns what the controller puts out for a level, in codes.
+pub fn Registers.output(self, level: Level) -> F32 {
+  if level == top_level { return @knots[span_count].output.to_f32() }
+  span = @span_of(level)
+  Line.between(@knots[span], @knots[span + 1]).at(F32(level))
+}
+
+// One span's straight line. Each field holds a half-precision value.
+pub type Line { input: F32, output: F32, run: F32, rise: F32 }
+
+pub inline fn Line.between(start: Knot, end: Knot) -> Line {
+  input = start.input.to_f32()
+  output = start.output.to_f32()
+  Line {
+    input,
+    output,
+    run: to_half(end.input.to_f32() - input),
+    rise: to_half(end.output.to_f32() - output),
+  }
+}
+
+pub inline fn Line.at(self, level: F32) -> F32 {
+  fraction = to_half(to_half(level - @input) / @run)
+  to_half(@output + to_half(fraction * @rise))
+}
+
+// An F32 has 24 bits, which is twice a half's 11 and two more. That's enough for one operation in
+// F32 and then this rounding to give just what the operation would in half precision.
+inline fn to_half(x: F32) -> F32 { F16.from_f32(x).to_f32() }

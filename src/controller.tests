@@ -1,0 +1,89 @@
+import half { F16 }
+
+// The inputs are 0, 64, 128 … 896 and 1023, and each output equals its input.
+fn diagonal() -> [Knot; knot_count] {
+  var knots = [Knot.rounded(1023.0, 1023.0); knot_count]
+  for i in 0..span_count { knots[i] = Knot.rounded(F32(64 * i), F32(64 * i)) }
+  knots
+}
+
+fn accepts_with(index: Int, knot: Knot) -> Bool {
+  var knots = diagonal()
+  knots[index] = knot
+  Registers.of(knots) is not none
+}
+
+test "inputs have to run from zero to the top level" {
+  expect Registers.of(diagonal()) is not none
+  expect not accepts_with(0, Knot.rounded(1.0, 0.0))
+  expect not accepts_with(15, Knot.rounded(1022.5, 1023.0))
+  expect not accepts_with(15, Knot.rounded(1024.0, 1023.0))
+}
+
+test "a span can't be reversed, or become empty by rounding" {
+  expect not accepts_with(9, Knot.rounded(500.0, 576.0))
+  expect not accepts_with(9, Knot.rounded(512.2, 576.0))
+  expect accepts_with(9, Knot.rounded(512.3, 576.0))
+}
+
+test "a register can't be negative, infinite or a NaN" {
+  bits = each(u16(0x8000), 0xBC00, 0x7C00, 0xFC00, 0x7E00)
+  expect not accepts_with(3, Knot { ..diagonal()[3], output: F16.from_bits(bits) })
+  expect not accepts_with(0, Knot { ..diagonal()[0], input: F16.from_bits(bits) })
+}
+
+test "each level is in one span, and a knot's level gives its output" {
+  registers = Registers.of(diagonal()) else panic("the diagonal is well formed")
+  for level in 0..level_count { expect registers.span_of(level) == min(level / 64, 14) }
+  for level in 0..=896 { expect registers.output(level) == F32(level) }
+  expect registers.output(1023) == 1023.0
+}
+
+test "each step is rounded, worked by hand" {
+  // A third becomes 1365/4096. Times 1000 that's 333.25195, which becomes 333.25.
+  expect Line.between(Knot.rounded(0.0, 0.0), Knot.rounded(3.0, 1000.0)).at(1.0) == 333.25
+
+  // Halves above 512 are 0.5 apart, so 600.25 and 600.75 are ties, and go to the even neighbor.
+  line = Line.between(Knot.rounded(0.0, 600.0), Knot.rounded(4.0, 601.0))
+  expect line.at(1.0) == 600.0 and line.at(3.0) == 601.0
+}
+
+// The model uses no floats. It counts in the smallest half, which is 2^-24.
+const one = 1 << 24
+
+fn units(register: F16) -> Int {
+  (exponent, fraction) = (Int(register.bits()) / 1024, Int(register.bits()) % 1024)
+  if exponent == 0 { fraction } else { (1024 + fraction) << (exponent - 1) }
+}
+
+// Rounds a ratio to 11 significant bits, with ties going to the even one.
+fn rounded(numerator: Int, denominator: Int = 1) -> Int {
+  var step = 1
+  while numerator.abs() / denominator >= 2048 * step { step *= 2 }
+  step * (numerator.mul_div(1, denominator * step, :half_even) else panic("it fits"))
+}
+
+fn model_output(start: Knot, end: Knot, level: Int) -> Int {
+  run = rounded(units(end.input) - units(start.input))
+  rise = rounded(units(end.output) - units(start.output))
+  fraction = rounded(rounded(level * one - units(start.input)) * one, run)
+  rounded(units(start.output) + rounded(fraction * rise, one))
+}
+
+// The bits of a half from 0 to 1023.
+type CodeBits = u16 where it <= 0x63FE
+
+test "interpolation matches a model in whole numbers" (
+  a: CodeBits,
+  b: CodeBits,
+  first_output: CodeBits,
+  last_output: CodeBits,
+) {
+  if a == b { return }
+  start = Knot { input: F16.from_bits(min(a, b)), output: F16.from_bits(first_output) }
+  end = Knot { input: F16.from_bits(max(a, b)), output: F16.from_bits(last_output) }
+  for level in units(start.input).ceil_div(one)..units(end.input).ceil_div(one) {
+    output = Line.between(start, end).at(F32(level))
+    expect F64(output) * F64(one) == F64(model_output(start, end, level))
+  }
+}
