@@ -1,0 +1,27 @@
+// Curves and registers that several modules' tests share.
+import ./controller { Knot, Registers, knot_count, level_count, span_count }
+import ./curve { Curve, Target }
+
+// The inputs are 0, 64, 128 … 896 and 1023, and each output equals its input.
+pub fn diagonal_registers() -> Registers {
+  var knots = [Knot.rounded(1023.0, 1023.0); knot_count]
+  for i in 0..span_count { knots[i] = Knot.rounded(F32(64 * i), F32(64 * i)) }
+  Registers.of(knots) else panic("the diagonal is well formed")
+}
+
+// A curve with one reading at each level.
+pub fn curve_of(reading: fn(Int) -> F64) -> Curve {
+  var targets = [Target { low: 0.0, high: 0.0 }; level_count]
+  for level, edit target in targets {
+    code = reading(level)
+    target = Target { low: code, high: code }
+  }
+
+  Curve { targets }
+}
+
+// The diagonal, with each of these levels moved by so many codes.
+pub fn diagonal_curve(moved: [(Int, F64)]) -> Curve {
+  offsets = Map.of_pairs(moved)
+  curve_of(level => F64(level) + (offsets.get(level) else 0.0))
+}

@@ -1,0 +1,44 @@
+// Decides whether registers may be flashed. Nothing here trusts the search that proposed them.
+import ./controller { Level, Registers, SpanIndex, level_count }
+import ./curve { Curve }
+
+// Registers, with the curve that they were checked against. Only `approve` makes one.
+pub type Approved { pub readonly registers: Registers, pub readonly curve: Curve }
+  claim every level in 0..1024 { is_within_one_code(@registers, @curve, level) }
+
+// Names the level that misses by the most, and its span.
+pub data Refusal { span: SpanIndex, level: Level }
+
+spec fn is_within_one_code(registers: Registers, curve: Curve, level: Level) -> Bool {
+  output = F64(registers.output(level))
+  output - curve.targets[level].low <= 1.0 and curve.targets[level].high - output <= 1.0
+}
+
+pub fn approve(registers: Registers, curve: Curve) -> Approved fails Refusal {
+  claim succeeds == every level in 0..1024 { is_within_one_code(registers, curve, level) }
+  claim if succeeds {
+    identical(result.registers, registers) and identical(result.curve, curve)
+  }
+
+  claim if fails Refusal { span, level } {
+    not is_within_one_code(registers, curve, level) and span == registers.span_of(level)
+  }
+
+  var worst_miss: Level? = none
+  for level in 0..level_count {
+    if curve.targets[level].accepts(registers.output(level)) { continue }
+    if worst_miss is some(worst)
+        and error_at(registers, curve, worst) >= error_at(registers, curve, level) {
+      continue
+    }
+
+    worst_miss = level
+  }
+
+  if worst_miss is some(level) { fail Refusal { span: registers.span_of(level), level } }
+  Approved { registers, curve }
+}
+
+pub fn error_at(registers: Registers, curve: Curve, level: Level) -> F64 {
+  curve.targets[level].error(registers.output(level))
+}
