@@ -1,0 +1,168 @@
+// Chooses the knots, as the cheapest path of exactly fifteen spans through the candidates.
+//
+// A span that stays within the tolerance costs its squared error. One that misses costs far more,
+// and more again the wider it is. So the path fits the curve if any path does, and otherwise the
+// spans that miss close in on the readings that are in the way.
+import parallel
+import ./candidates { candidates }
+import ./cone { Cone }
+import ./controller { Knot, Line, Registers, knot_count, level_count, span_count }
+import ./curve { Curve, Target }
+
+// Returns the best registers that it can find, which still have to be approved.
+pub fn propose(curve: Curve) -> Registers {
+  Registers.of(cheapest_path(curve.targets)) else panic("the candidates make well-formed registers")
+}
+
+// This is more than all the spans that fit can cost together, which is under 2 for each level.
+fn miss_cost(width: Int) -> F32 { F32(16 * level_count * width * width) }
+
+// Lane n has the cheapest way that's been found to the last level with n spans to go, and the
+// candidate that it goes through. All the lanes are worked on at once, as a vector.
+type Routes { cost: Costs, via: [u32; knot_count] }
+type Costs = [F32; knot_count]
+
+const no_routes = Routes { cost: [F32.infinity(); knot_count], via: [0; knot_count] }
+
+// Keeps the cheaper route in each lane, where the other routes cost `extra` to get to.
+inline fn Routes.merge(edit self, extra: F32, cost: Costs, via: [u32; knot_count]) {
+  for lane in 0..knot_count {
+    total = extra + cost[lane]
+    @via[lane] = if total < @cost[lane] { via[lane] } else { @via[lane] }
+    @cost[lane] = if total < @cost[lane] { total } else { @cost[lane] }
+  }
+}
+
+// Whether `merge` would change anything.
+inline fn Routes.would_gain(self, extra: F32, cost: Costs) -> Bool {
+  var gains: u32 = 0
+  for lane in 0..knot_count {
+    gains |= if extra + cost[lane] < @cost[lane] { 1 } else { 0 }
+  }
+
+  gains != 0
+}
+
+// The same costs as seen from the knot before, which has one more span to go.
+fn one_span_earlier(cost: Costs) -> Costs {
+  var earlier = no_routes.cost
+  earlier[1..].copy_from(cost[..span_count])
+  earlier
+}
+
+// One level's candidates, which have the indexes `first..end`.
+type Stage {
+  first: Size = 0,
+  end: Size = 0,
+  best: Routes = no_routes,  // Each lane goes through the cheapest of these candidates.
+  least_onward: Costs = no_routes.cost,
+}
+
+// The candidates of the levels that are done, which are added from the last level down.
+type Graph {
+  stages: List<Stage>,  // This is by level, and the other lists are by candidate.
+  knots: List<Knot> = [],
+  onward: List<Costs> = [],  // These are already `one_span_earlier`.
+  next: List<[u32; knot_count]> = [],
+}
+
+fn cheapest_path(targets: [Target]) -> [Knot; knot_count] {
+  require knot_count <= targets.size <= level_count
+
+  var graph = Graph { stages: List.filled(targets.size, Stage {}) }
+  for level in reverse 0..targets.size { graph.add_level(targets, level) }
+
+  var index = graph.stages[0].best.via[span_count]
+  var path = [graph.knots[index]; knot_count]
+  for span in 0..span_count {
+    index = graph.next[index][span_count - span]
+    path[span + 1] = graph.knots[index]
+  }
+
+  path
+}
+
+fn Graph.add_level(edit self, targets: [Target], level: Size) {
+  var fallback = @routes_that_miss(level)
+  if level == targets.size - 1 { fallback.cost[0] = 0.0 }  // Every route ends here.
+
+  // Spans only lead to later levels, so one level's candidates don't depend on each other.
+  knots = candidates(level, targets[level])
+  all_routes = parallel.map(
+    knots,
+    knot => @cheapest_routes(knot, fallback, targets[level..], @stages[level..]),
+  )
+
+  var stage = Stage { first: @knots.size, end: @knots.size + knots.size }
+  for offset, routes in all_routes {
+    stage.best.merge(0.0, routes.cost, [u32(stage.first + offset); knot_count])
+    @onward.push(one_span_earlier(routes.cost))
+    @next.push(routes.via)
+  }
+
+  stage.least_onward = one_span_earlier(stage.best.cost)
+  @knots.append(knots)
+  @stages[level] = stage
+}
+
+// A span that's allowed to miss can end on any later level, so there's always some route.
+simd fn Graph.routes_that_miss(self, level: Size) -> Routes {
+  var routes = no_routes
+  for width in 1..@stages.size - level {
+    best = @stages[level + width].best
+    routes.merge(miss_cost(width), best.cost, best.via)
+  }
+
+  var earlier = Routes { ..no_routes, cost: one_span_earlier(routes.cost) }
+  earlier.via[1..].copy_from(routes.via[..span_count])
+  earlier
+}
+
+// This is the hot loop. The targets and stages begin at the level of `start`. The slow part is to
+// run the controller over a span, so that's left until the span is known to be worth having.
+simd fn Graph.cheapest_routes(
+  self,
+  start: Knot,
+  fallback: Routes,
+  targets: [Target],
+  stages: [Stage],
+) -> Routes {
+  var cone = Cone.new(start.output.to_f32(), targets[0])
+  var routes = no_routes
+
+  // So far the cone covers one level, so a span that misses still prefers to start on the curve.
+  routes.merge(cone.least_squared_error(), fallback.cost, fallback.via)
+
+  for width in 1..targets.size {
+    stage = stages[width]
+    if routes.would_gain(cone.least_squared_error(), stage.least_onward) {
+      for index in stage.first..stage.end {
+        end = @knots[index]
+        if not cone.might_fit(end.output.to_f32()) { continue }
+        cost = cone.squared_error(end.output.to_f32())
+        if routes.would_gain(cost, @onward[index]) and fits(start, end, targets[..width]) {
+          routes.merge(cost, @onward[index], [u32(index); knot_count])
+        }
+      }
+    }
+
+    cone.extend(targets[width])
+    if cone.is_empty() { break }
+  }
+
+  routes
+}
+
+// Whether the controller is within the tolerance of each target, from the level of `start` on.
+inline fn fits(start: Knot, end: Knot, targets: [Target]) -> Bool {
+  require targets.size <= level_count
+
+  line = Line.between(start, end)
+  first = start.input.to_f32()
+  var misses: u32 = 0  // With no early exit, the loop is vectorized.
+  for offset, target in targets {
+    misses |= if target.accepts(line.at(first + F32(i32(offset)))) { 0 } else { 1 }
+  }
+
+  misses == 0
+}

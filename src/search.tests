@@ -1,0 +1,127 @@
+import random
+import ./candidates { candidates }
+import ./controller { Knot, Line, Registers, knot_count }
+import ./curve { Curve, Target }
+import ./samples { curve_of }
+import ./verdict { error_at }
+
+// What a path's misses cost, as the sum of their squared widths, and then its squared error.
+type Score = (Int, F64)
+
+fn level_of(knot: Knot) -> Int {
+  knot.input.to_f32().to_int() else panic("an input is finite")
+}
+
+// Scores one span a level at a time, without the cone or its running sums.
+fn span_score(start: Knot, end: Knot, targets: [Target]) -> Score {
+  (first, width) = (level_of(start), level_of(end) - level_of(start))
+  rise = F64(end.output.to_f32() - start.output.to_f32())
+  var error = F64(width) * (rise / 4096.0).powi(2)
+  for step in 0..width {
+    target = targets[first + step]
+    output = Line.between(start, end).at(F32(first + step))
+    if not target.accepts(output) { return (width * width, 0.0) }
+    error += (F64(start.output.to_f32()) + rise * F64(step) / F64(width) - target.middle()).powi(2)
+  }
+
+  (0, error)
+}
+
+fn end_score(knot: Knot, targets: [Target]) -> Score {
+  (0, (F64(knot.output.to_f32()) - targets[targets.size - 1].middle()).powi(2))
+}
+
+fn plus(a: Score, b: Score) -> Score { (a.0 + b.0, a.1 + b.1) }
+
+// The plain version tries a span between every two candidates, and works forward.
+fn plain_best_score(targets: [Target]) -> Score {
+  var knots = List<Knot>()
+  for level, target in targets { knots.append(candidates(level, target)) }
+
+  unreached: Score = (1 << 40, 0.0)
+  var scores = List.filled(knots.size, [unreached; knot_count]), best = unreached
+  for j, end in knots {
+    if level_of(end) == 0 { scores[j][0] = (0, 0.0) }
+    for i, start in knots[..j] {
+      if level_of(start) == level_of(end) { break }
+      span = span_score(start, end, targets)
+      for spans in 1..knot_count {
+        score = plus(scores[i][spans - 1], span)
+        if score < scores[j][spans] { scores[j][spans] = score }
+      }
+    }
+
+    total = plus(scores[j][15], end_score(end, targets))
+    if level_of(end) == targets.size - 1 and total < best { best = total }
+  }
+
+  best
+}
+
+// A short, bright curve whose slope wanders. The rougher ones don't fit.
+fn wandering(seed: Int, size: Int, roughness: F64) -> List<Target> {
+  var rng = random.new(u64(seed)), code = 512.0, slope = 0.0
+  List.filled_by(size, _ => {
+    slope += (rng.float() - 0.5) * roughness
+    code += slope
+    Target { low: code, high: code + F64(rng.below(3)) * 0.6 }
+  })
+}
+
+test "the path is as good as the plain version's" {
+  targets = wandering(each(0..4), each(16, 24, 40), each(0.5, 3.0, 9.0))
+  path = cheapest_path(targets)
+  expect level_of(path[0]) == 0 and level_of(path[15]) == targets.size - 1
+
+  var score = end_score(path[15], targets)
+  for span in 0..15 {
+    expect level_of(path[span]) < level_of(path[span + 1])
+    score = plus(score, span_score(path[span], path[span + 1], targets))
+  }
+
+  best = plain_best_score(targets)
+  expect score.0 == best.0
+  if best.0 == 0 { expect (score.1 - best.1).abs() < 1e-3 }
+}
+
+// Returns random registers whose outputs are candidates, and that may fall as well as rise.
+fn random_registers(edit rng: random.Rng) -> Registers {
+  var levels = List.filled_by(1022, i => i + 1)
+  rng.shuffle(edit levels)
+  var knots = [Knot.rounded(0.0, 0.0); knot_count]
+  for i, level in [0] + levels[..14].sorted() + [1023] {
+    knots[i] = Knot.rounded(F32(level), F32(rng.below(8 * 1023 + 1)) / 8.0)
+  }
+
+  Registers.of(knots) else panic("the levels are distinct")
+}
+
+fn fits_whole(curve: Curve) -> Bool {
+  registers = propose(curve)
+  List.filled_by(1024, level => error_at(registers, curve, level)).all(error => error <= 1.0)
+}
+
+test "a curve that's a full code away from some registers, at every level, is still fitted" {
+  var rng = random.new(u64(each(0..12)))
+  hidden = random_registers(edit rng)
+  curve = curve_of(level => F64(hidden.output(level)) + if rng.below(2) == 0 { -1.0 } else { 1.0 })
+  expect fits_whole(curve)
+}
+
+fn gamma(level: Int, exponent: F64) -> F64 { 1023.0 * (F64(level) / 1023.0).pow(exponent) }
+
+test "a gamma of 2.2 fits" {
+  curve = curve_of(level => gamma(level, 2.2))
+  expect fits_whole(curve)
+}
+
+test "the only spans that miss are those with bad readings" {
+  glitches = Map.of_pairs([(300, 50.0), (800, -4.0)])
+  curve = curve_of(level => gamma(level, 2.2) + (glitches.get(level) else 0.0))
+  registers = propose(curve)
+  for level in 0..1024 {
+    if error_at(registers, curve, level) > 1.0 {
+      expect registers.span_of(level) == registers.span_of(if level < 550 { 300 } else { 800 })
+    }
+  }
+}
