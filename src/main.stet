@@ -1,11 +1,15 @@
 // gamma-knots CURVE REGISTERS
 //
-// Reads a measured curve, fits the knots, and writes the register file if they're approved.
+// Reads a measured curve, fits the knots, prints their errors, and writes the register file if
+// they're approved.
 import cli
 import io
 import system
+import terminal
+import ./controller { Registers }
 import ./curve { BadLine, Curve, MissingEnd, Readings }
 import ./image
+import ./report
 import ./search
 import ./verdict
 
@@ -64,6 +68,16 @@ fn would_overwrite_curve(options: Options) -> Bool fails Failure {
   }
 }
 
+// A reader that stops early, as `head` does, doesn't change the verdict.
+fn print_report(registers: Registers, curve: Curve) fails Failure {
+  has_styles = terminal.palette(:output) != :plain
+  io.write_stdout(report.text(registers, curve, has_styles)) catch e {
+    if e.reason is not :closed {
+      fail Failure { exit: :not_written, message: "can't print the report: {e}" }
+    }
+  }
+}
+
 fn run(options: Options) fails Failure {
   curve = read_curve(options.curve)
   if would_overwrite_curve(options) {
@@ -71,8 +85,9 @@ fn run(options: Options) fails Failure {
   }
 
   registers = search.propose(curve)
+  print_report(registers, curve)
   approved = verdict.approve(registers, curve) catch refusal {
-    message = "refused: span {refusal.span} misses at level {refusal.level}"
+    message = "no registers were written: {report.refusal_text(refusal, registers, curve)}"
     fail Failure { exit: :refused, message }
   }
 

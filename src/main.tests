@@ -1,5 +1,7 @@
 // These tests run the real main on a simulated machine.
-import server/scenarios { CommandResult, check_all_or_nothing, read_file, run_command }
+import server/scenarios {
+  CommandResult, check_all_or_nothing, read_file, run_command, start_command,
+}
 
 // A curve that zigzags between black and white, with a corner at each of these levels. Only one
 // set of inputs can fit it, and that's quick to find.
@@ -29,7 +31,9 @@ fn failure(exit_code: u8, message: Str) -> CommandResult {
 
 test "a curve that fits is written, from a file or from standard input" with scenarios {
   with_tool(() => {
-    expect run_command("good new.hex").exit_code == 0
+    written = run_command("good new.hex")
+    expect written.exit_code == 0 and written.stderr == ""
+    expect written.stdout.contains("\nEvery level is within one code.")
     hex = read_file("new.hex") else ""
     expect hex.lines().size == 16
     expect hex.starts_with("0000 0000\n5400 63F0\n5800 0000\n") and hex.ends_with("63FE 63F0\n")
@@ -43,7 +47,9 @@ test "a refusal names the span, and writes nothing" with scenarios {
   with_tool(() => {
     refused = run_command("bad old.hex")
     expect refused.exit_code == 1
-    expect refused.stderr == "gamma-knots: refused: span 1 misses at level 100\n"
+    miss = "span 1 (levels 64-127) is off by 6.000 at level 100"
+    expect refused.stderr == "gamma-knots: no registers were written: {miss}\n"
+    expect refused.stdout.ends_with("Measure these spans again:\n  {miss}\n")
     expect read_file("old.hex") == "old\n"
     expect run_command("bad new.hex").exit_code == 1 and read_file("new.hex") is none
   })
@@ -70,11 +76,22 @@ test "the measurements are never overwritten" with scenarios {
 
 test "registers that can't be written exit with 3" with scenarios {
   with_tool(() => {
-    expect run_command("good nowhere/new.hex")
+    expect CommandResult { ..run_command("good nowhere/new.hex"), stdout: "" }
       == failure(3, "can't write the registers: \"nowhere/new.hex\": no such file or folder")
   })
 }
 
 test "whatever fails, the register file is the old one or the new one" with scenarios {
+  set_time_limit(120s)  // Each fault runs a whole search.
   with_tool(() => check_all_or_nothing("good old.hex"))
+}
+
+test "a reader that goes away doesn't change the verdict" with scenarios {
+  (curve, exit_code) = each(("good", 0), ("bad", 1))
+  with_tool(() => {
+    process = start_command("{curve} new.hex")
+    process.close_output()
+    expect process.wait_for_exit(1m) == exit_code
+    expect (read_file("new.hex") is not none) == (exit_code == 0)
+  })
 }

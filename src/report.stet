@@ -1,0 +1,125 @@
+// What the technician reads: every level's error, every span's, and where to measure again.
+import unicode
+import ./controller { Level, Registers, SpanIndex, level_count }
+import ./curve { Curve, Target, tolerance }
+import ./verdict { Refusal, error_at }
+
+// How many spans are highlighted when none misses.
+const worst_count = 3
+
+data Span { index: SpanIndex, first: Level, last: Level, worst_level: Level, error: F64 }
+
+fn Span.name(self) -> Text { "span {@index} (levels {@first}-{@last})" }
+
+fn spans(registers: Registers, curve: Curve) -> List<Span> {
+  var found = List<Span>()
+  for level in 0..level_count {
+    index = registers.span_of(level)
+    error = error_at(registers, curve, level)
+    if found.last()?.index != index {
+      found.push(Span { index, first: level, last: level, worst_level: level, error })
+    }
+
+    edit span = found[found.size - 1]
+    span.last = level
+    if error > span.error { (span.worst_level, span.error) = (level, error) }
+  }
+
+  found
+}
+
+// Returns every span that misses, or else the few that come closest to it, worst first.
+fn worst_spans(all: [Span]) -> List<Span> {
+  ranked = all.filter(span => span.error > 0.0).sorted_by(span => -span.error)
+  misses = ranked.filter(span => span.error > tolerance)
+  if misses.is_empty() { copy ranked.first_items(worst_count) } else { misses }
+}
+
+// The summary comes last, so that it's what is left on the screen.
+pub fn text(registers: Registers, curve: Curve, has_styles: Bool) -> Text {
+  all = spans(registers, curve)
+  worst = worst_spans(all)
+  highlighted = worst.map(span => span.index)
+
+  var by_level: List<Row> = [Row { cells: ["level", "span", "measured", "output", "error"] }]
+  for level in 0..level_count {
+    index = registers.span_of(level)
+    error = error_at(registers, curve, level)
+    output = F64(registers.output(level)).to_fixed(3)
+    by_level.push(Row {
+      cells: ["{level}", "{index}", target_text(curve.targets[level]), output, error_text(error)],
+      mark: mark(error, highlighted.has(index)),
+    })
+  }
+
+  var by_span: List<Row> = [Row { cells: ["span", "levels", "largest error", "at level"] }]
+  for span in all {
+    levels = "{span.first}-{span.last}"
+    by_span.push(Row {
+      cells: ["{span.index}", levels, error_text(span.error), "{span.worst_level}"],
+      mark: mark(span.error, highlighted.has(span.index)),
+    })
+  }
+
+  [format_rows(by_level, has_styles), format_rows(by_span, has_styles), summary(worst)].join("\n")
+}
+
+fn summary(worst: [Span]) -> Text {
+  first = worst.first() else return "Every level matches the curve exactly.\n"
+  var lines = if first.error > tolerance {
+    "Not every level is within one code. Measure these spans again:\n"
+  } else {
+    "Every level is within one code. The worst spans are:\n"
+  }
+
+  for span in worst { lines.add("  {describe(span)}\n") }
+  lines
+}
+
+fn describe(span: Span) -> Text {
+  "{span.name()} is off by {error_text(span.error)} at level {span.worst_level}"
+}
+
+pub fn refusal_text(refusal: Refusal, registers: Registers, curve: Curve) -> Text {
+  span = spans(registers, curve).first_where(span => span.index == refusal.span)
+    else panic("a refusal's span has a level in it")
+  describe(span)
+}
+
+fn target_text(target: Target) -> Text {
+  low = target.low.to_fixed(3)
+  if target.low == target.high { low } else { "{low}..{target.high.to_fixed(3)}" }
+}
+
+// A miss is never rounded down to 1.000, which would look like a pass.
+fn error_text(error: F64) -> Text {
+  (if error > tolerance { max(error, tolerance + 0.001) } else { error }).to_fixed(3)
+}
+
+table Mark | suffix: Str {
+  plain    | ""
+  worst    | "  *"
+  miss     | "  * MISS"
+}
+
+fn mark(error: F64, is_in_worst_span: Bool) -> Mark {
+  if error > tolerance { :miss } else if is_in_worst_span { :worst } else { :plain }
+}
+
+data Row { cells: List<Text>, mark: Mark = :plain }
+
+fn format_rows(rows: [Row], has_styles: Bool) -> Text {
+  right_aligned = List.filled(rows[0].cells.size, unicode.Align.right)
+  var output = ""
+  for i, line in unicode.format_table(rows.map(row => row.cells), right_aligned).lines() {
+    marked = "{line}{rows[i].mark.suffix}"
+    output.add(
+      if has_styles and rows[i].mark != :plain { in_reverse_video(marked) } else { marked }
+    )
+    output.push('\n')
+  }
+
+  output
+}
+
+fn in_reverse_video(line: Str) -> Text { "\u{1b}[7m{line}\u{1b}[0m" }
