@@ -92,3 +92,12 @@ pub inline fn Line.at(self, level: F32) -> F32 {
 // An F32 has 24 bits, which is twice a half's 11 and two more. That's enough for one operation in
 // F32 and then this rounding to give just what the operation would in half precision.
 inline fn to_half(x: F32) -> F32 { F16.from_f32(x).to_f32() }
+
+// The controller is never left to choose between two knots for one level, however far apart they
+// are in the bank.
+pub proof fn no_two_knots_share_an_input(registers: Registers, first: Int, second: Int) {
+  require 0 <= first < second < knot_count
+  claim registers.knots[first].input.to_f32() < registers.knots[second].input.to_f32()
+
+  if second > first + 1 { no_two_knots_share_an_input(registers, first, second - 1) }
+}

@@ -42,3 +42,16 @@ pub fn approve(registers: Registers, curve: Curve) -> Approved fails Refusal {
 pub fn error_at(registers: Registers, curve: Curve, level: Level) -> F64 {
   curve.targets[level].error(registers.output(level))
 }
+
+// Measurements that contradict each other are never flashed, whatever the controller computes.
+pub proof fn readings_agree(approved: Approved, level: Level) {
+  spec target = approved.curve.targets[level]
+
+  require -1.0 <= target.low <= target.high <= 1024.0
+
+  claim target.high - target.low <= 2.000001
+
+  spec output = F64(approved.registers.output(level))
+  prove output - target.low <= 1.0 and target.high - output <= 1.0
+  prove -4.0 <= output <= 2048.0
+}
