@@ -3,18 +3,18 @@ import server/scenarios {
   CommandResult, check_all_or_nothing, read_file, run_command, start_command,
 }
 
-// A curve that zigzags between black and white, with a corner at each of these levels. Only one
-// set of inputs can fit it, and that's quick to find.
+// A curve that zigzags between 512 and 1016, with a corner at each of these levels. Only one
+// set of inputs can fit it, and bright levels have few candidates, so the search is quick.
 const corners = [0, 64, 128, 192, 256, 320, 384, 448, 512, 576, 640, 704, 768, 832, 896, 1023]
 
 fn zigzag() -> Text {
   var text = ""
-  for i, level in corners { text.add("{level} {i % 2 * 1016}\n") }
+  for i, level in corners { text.add("{level} {512 + i % 2 * 504}\n") }
   text
 }
 
 // No output is within a code of both readings at level 100.
-fn contradictory() -> Text { zigzag() + "100 444.5\n100 450.5\n" }
+fn contradictory() -> Text { zigzag() + "100 732.5\n100 738.5\n" }
 
 fn with_tool(scene: fn()) {
   scenarios.run(
@@ -36,7 +36,7 @@ test "a curve that fits is written, from a file or from standard input" with sce
     expect written.stdout.contains("\nEvery level is within one code.")
     hex = read_file("new.hex") else ""
     expect hex.lines().size == 16
-    expect hex.starts_with("0000 0000\n5400 63F0\n5800 0000\n") and hex.ends_with("63FE 63F0\n")
+    expect hex.starts_with("0000 6000\n5400 63F0\n5800 6000\n") and hex.ends_with("63FE 63F0\n")
 
     expect run_command("- old.hex", input: zigzag()).exit_code == 0
     expect read_file("old.hex") == hex
