@@ -18,3 +18,15 @@ SPEC.md leaves these open. Each has the answer that the program uses today.
 5. A refusal names a span that really misses, and leaves the register file as it was.
 6. The hex that I flash is exactly the registers that were checked.
 7. I'm not sent back to measure again when the knots that the tool can choose from would fit.
+
+## Other rules
+- The tool chooses inputs that are whole levels. It chooses outputs from 0 to 1023 that are multiples of an eighth of a code, or the half that's nearest the curve. A refusal means that no such knots fit, though finer ones might.
+- Of the knots that fit, it takes those with the least estimated squared error, which may not be those with the smallest worst error.
+- If none fit, the report is for the knots whose missing spans are narrowest, by the sum of their squared widths. The refusal names the span with the largest error.
+- When every level passes, the three spans with the largest errors are highlighted. Otherwise it's every span that misses. On a terminal they're in reverse video too.
+- The curve is taken as it's measured. It needn't rise, and a stray reading is followed if there are knots to spare.
+- Spans are numbered from 0. A level on a knot belongs to the span that starts there, and level 1023 to the last span.
+- A reading below -1 or above 1024 is bad input, since no output code is within one of it.
+- Errors are printed to three places, and a miss is never shown as less than 1.001.
+- The register file can't be the file that's named as the curve.
+- If the report can't be printed, no registers are written. A reader that only stops early, as `head` does, changes nothing.
