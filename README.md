@@ -16,7 +16,7 @@ Fits a measured gamma curve to a display controller's sixteen half-precision kno
       span 5 (levels 382-453) is off by 0.938 at level 382
       span 0 (levels 0-75) is off by 0.936 at level 75
 
-Errors near one code are normal, since a gamma of 2.2 needs most of that room. Some curves bend too much for sixteen knots however well they're measured, as a gamma of 1/2.2 does near black.
+Errors near one code are normal, since a gamma of 2.2 needs most of that room. Some curves bend too much for sixteen knots however well they're measured, as a gamma of 1/2.2 does near black. The tool can't tell a stray reading from a real bump, and follows it if it has knots to spare.
 
 It exits with 0 if the registers were written, 1 if it refused, 2 for bad input or arguments, and 3 if it couldn't write. A run takes about 0.2 s on four cores, and up to about 2 s for a very dim curve on one.
 
@@ -26,7 +26,7 @@ The search isn't trusted. These rules are checked on every run, and it's proved 
 - Every register is finite and non-negative.
 - All 1024 outputs, by the program's model of the controller, are within one code of the curve that it read. The distances are worked out in 64-bit floats.
 
-It's also proved that the hex spells exactly the registers that were checked, that registers which meet the rules are never refused, and that a refusal picks a level that misses, and that level's span.
+It's also proved that the hex spells exactly the registers that were checked, that the checks never reject registers which meet the rules, and that a refusal picks a level that misses, and that level's span.
 
 ## What's only tested
 - The model of the controller's arithmetic, against one in whole numbers and one in Python.
