@@ -18,6 +18,7 @@ SPEC.md leaves these open. Each has the answer that the program uses today.
 5. A refusal names a span that really misses, and leaves the register file as it was.
 6. The hex that I flash is exactly the registers that were checked.
 7. I'm not sent back to measure again when the knots that the tool can choose from would fit.
+8. The registers never overwrite the measurements that they were fitted to.
 
 ## Other rules
 - The tool chooses inputs that are whole levels. It chooses outputs from 0 to 1023 that are multiples of an eighth of a code, or the half that's nearest the curve. A refusal means that no such knots fit, though finer ones might.
@@ -28,5 +29,5 @@ SPEC.md leaves these open. Each has the answer that the program uses today.
 - Spans are numbered from 0. A level on a knot belongs to the span that starts there, and level 1023 to the last span.
 - A reading below -1 or above 1024 is bad input, since no output code is within one of it.
 - Errors are printed to three places, and a miss is never shown as less than 1.001.
-- The register file can't be the file that's named as the curve.
+- The register file can't be the curve's file, whether that's named or redirected to standard input. A pipe doesn't say which file feeds it, so a curve that's piped in never replaces any file that reads as a curve.
 - If the report can't be printed, no registers are written. A reader that only stops early, as `head` does, changes nothing.

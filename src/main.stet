@@ -7,17 +7,29 @@ import io
 import system
 import terminal
 import ./controller { Registers }
-import ./curve { BadLine, Curve, MissingEnd, Readings }
+import ./curve { Curve, MissingEnd }
+import ./curve_file { BadFile }
 import ./image
 import ./report
 import ./search
 import ./verdict
 
-// All that's ever saved is the hex of registers that were approved for the curve that was read.
+// All that's ever saved is the hex of registers that were approved for the curve that was named.
 claim before io.save(_, contents, _) {
-  any read_curve(_) returned measured {
-    any verdict.approve(registers, checked) returned _ {
-      identical(checked, measured) and image.holds(contents, registers)
+  any cli.read<Options>(_, _, _, _, _) returned options {
+    any curve_file.read(source) returned measured {
+      source == options.curve.path() and any verdict.approve(registers, checked) returned _ {
+        identical(checked, measured) and image.holds(contents, registers)
+      }
+    }
+  }
+}
+
+// It only goes to the register file that was named, once that's been told from the curve's file.
+claim before io.save(path, _, _) {
+  any cli.read<Options>(_, _, _, _, _) returned options {
+    path == options.registers.path() and any curve_file.origin(source) returned origin {
+      source == options.curve.path() and curve_file.would_overwrite(origin, path) returned false
     }
   }
 }
@@ -41,18 +53,11 @@ table Exit    | code: u8 {
 
 data Failure { exit: Exit, message: Text }
 
-fn read_curve(file: cli.FileOrDash) -> Curve fails Failure {
-  var readings = Readings.new(), line_number = 0
-  {
-    io.reader_or_stdin(file.path()).each_line(line => {
-      line_number += 1
-      readings.add_line(line)
-    })
-
-    readings.curve()
-  } catch e {
+// Returns the file that the curve is in, if that's known, and the curve.
+fn read_curve(file: cli.FileOrDash) -> (io.Stat?, Curve) fails Failure {
+  (curve_file.origin(file.path()), curve_file.read(file.path())) catch e {
     message = match e {
-      BadLine(problem) => "line {line_number}: {problem.message}"
+      BadFile(bad) => "line {bad.line_number}: {bad.problem.message}"
       MissingEnd(end) => "the curve has no reading for level {end.level}"
       io.Error(error) => "{error}"
     }
@@ -61,9 +66,8 @@ fn read_curve(file: cli.FileOrDash) -> Curve fails Failure {
   }
 }
 
-fn would_overwrite_curve(options: Options) -> Bool fails Failure {
-  path = options.curve.path() else return false
-  io.is_same_file(path, options.registers.path()) catch e {
+fn would_overwrite_curve(origin: io.Stat?, output: cli.File) -> Bool fails Failure {
+  curve_file.would_overwrite(origin, output.path()) catch e {
     fail Failure { exit: :not_written, message: "{e}" }
   }
 }
@@ -79,8 +83,8 @@ fn print_report(registers: Registers, curve: Curve) fails Failure {
 }
 
 fn run(options: Options) fails Failure {
-  curve = read_curve(options.curve)
-  if would_overwrite_curve(options) {
+  (origin, curve) = read_curve(options.curve)
+  if would_overwrite_curve(origin, options.registers) {
     fail Failure { exit: :bad_input, message: "the registers would overwrite the curve" }
   }
 

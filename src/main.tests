@@ -69,7 +69,10 @@ test "bad input exits with 2" with scenarios {
 
 test "the measurements are never overwritten" with scenarios {
   with_tool(() => {
-    expect run_command("good ./good") == failure(2, "the registers would overwrite the curve")
+    refused = failure(2, "the registers would overwrite the curve")
+    expect run_command("good ./good") == refused
+    expect run_command("- good", input: zigzag()) == refused
+    expect run_command("- good", input: zigzag() + "1 520\n") == refused
     expect read_file("good") == zigzag()
   })
 }

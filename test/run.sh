@@ -22,6 +22,37 @@ printf '0 0\n1023 1023\n' > line.txt
 expect_exit 0 "$PROGRAM" line.txt line.hex
 expect_text line.hex '63FE 63FE'
 
+# The measurements are never overwritten, however they reach the program.
+cp line.txt c
+ln c hard-link
+ln -s c soft-link
+for command in \
+  '"$PROGRAM" - c < c' \
+  '"$PROGRAM" - c <> c' \
+  '"$PROGRAM" - hard-link < c' \
+  '"$PROGRAM" - soft-link < c' \
+  '"$PROGRAM" - /dev/stdin < c' \
+  '"$PROGRAM" /dev/stdin c < c' \
+  '"$PROGRAM" soft-link hard-link' \
+  'cat c | "$PROGRAM" - c' \
+  'cat c | "$PROGRAM" /dev/stdin c'
+do
+  expect_exit 2 sh -c "$command"
+  expect_text err 'the registers would overwrite the curve'
+  cmp c line.txt
+  cmp hard-link line.txt
+done
+
+# Earlier registers are still replaced, and so is a file that's known not to be the source.
+for command in '"$PROGRAM" - out.hex < c' 'cat c | "$PROGRAM" - out.hex'; do
+  sed 's/0/1/' line.hex > out.hex
+  expect_exit 0 sh -c "$command"
+  cmp out.hex line.hex
+done
+
+expect_exit 0 "$PROGRAM" - c < line.txt
+cmp c line.hex
+
 expect_exit 2 "$PROGRAM" missing out.hex
 expect_text err 'no such file or folder'
 
