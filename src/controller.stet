@@ -1,5 +1,6 @@
 // The controller: what its registers may hold, and the level that it computes from them.
 import half { F16 }
+import ./arithmetic { interpolated }
 
 pub const level_count = 1024
 pub const top_level = level_count - 1
@@ -65,9 +66,27 @@ pub fn Registers.span_of(self, level: Level) -> SpanIndex {
 
 // Returns what the controller puts out for a level, in codes.
 pub fn Registers.output(self, level: Level) -> F32 {
-  if level == top_level { return @knots[span_count].output.to_f32() }
+  // Each level is on a knot or between two, so these leave none out.
+  claim every knot in @knots {
+    if knot.input.to_f32() == F32(level) { identical(result, knot.output.to_f32()) }
+  }
+
+  claim every i in 0..15 {
+    (start, end) = (@knots[i], @knots[i + 1])
+    if start.input.to_f32() < F32(level) < end.input.to_f32() {
+      x = F16.from_f32(F32(level))
+      identical(result, interpolated(x, start.input, start.output, end.input, end.output).to_f32())
+    }
+  }
+
   span = @span_of(level)
-  Line.between(@knots[span], @knots[span + 1]).at(F32(level))
+  proof level_is_exact(level)
+  proof is_only_span(self, level, span)
+
+  (start, end) = (@knots[span], @knots[span + 1])
+  if start.input.to_f32() == F32(level) { return start.output.to_f32() }
+  if level == top_level { return end.output.to_f32() }
+  Line.between(start, end).at(F32(level))
 }
 
 // One span's straight line. Each field holds a half-precision value.
@@ -95,9 +114,55 @@ inline fn to_half(x: F32) -> F32 { F16.from_f32(x).to_f32() }
 
 // The controller is never left to choose between two knots for one level, however far apart they
 // are in the bank.
-pub proof fn no_two_knots_share_an_input(registers: Registers, first: Int, second: Int) {
-  require 0 <= first < second < knot_count
-  claim registers.knots[first].input.to_f32() < registers.knots[second].input.to_f32()
+pub proof fn no_two_knots_share_an_input(registers: Registers) {
+  claim every second in 0..16 {
+    every first in 0..second {
+      registers.knots[first].input.to_f32() < registers.knots[second].input.to_f32()
+    }
+  }
+}
 
-  if second > first + 1 { no_two_knots_share_an_input(registers, first, second - 1) }
+// A level that lies in one span is past every earlier knot, and short of every later one.
+proof fn is_only_span(registers: Registers, level: Level, span: SpanIndex) {
+  spec knots = registers.knots
+
+  require knots[span].input.to_f32() <= F32(level)
+  require F32(level) < knots[span + 1].input.to_f32() or span == 14
+
+  claim every i in 0..span { knots[i].input.to_f32() < F32(level) }
+  claim every i in span + 1..16 {
+    F32(level) < knots[i].input.to_f32() or (i == 15 and level == 1023)
+  }
+
+  claim if level == 1023 { span == 14 and knots[15].input.to_f32() == F32(level) }
+
+  no_two_knots_share_an_input(registers)
+}
+
+// A register holds any level exactly. The prover can't see that, so the build tries them all.
+pub proof fn level_is_exact(level: Level) {
+  spec register = F16.from_f32(F32(level))
+
+  claim identical(register.to_f32(), F32(level)) and register.bits() < 0x7C00
+
+  prove levels_are_exact
+  prove try_each_level()
+  prove is_exact(level)
+}
+
+const levels_are_exact: Bool = try_each_level()
+
+fn try_each_level() -> Bool {
+  claim result == every level in 0..1024 { is_exact(level) }
+
+  for level in 0..level_count {
+    if not is_exact(level) { return false }
+  }
+
+  true
+}
+
+fn is_exact(level: Level) -> Bool {
+  register = F16.from_f32(F32(level))
+  register.to_f32().bits() == F32(level).bits() and register.bits() < 0x7C00
 }

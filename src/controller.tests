@@ -1,4 +1,5 @@
 import half { F16 }
+import random
 
 // The inputs are 0, 64, 128 … 896 and 1023, and each output equals its input.
 fn diagonal() -> [Knot; knot_count] {
@@ -85,5 +86,51 @@ test "interpolation matches a model in whole numbers" (
   for level in units(start.input).ceil_div(one)..units(end.input).ceil_div(one) {
     output = Line.between(start, end).at(F32(level))
     expect F64(output) * F64(one) == F64(model_output(start, end, level))
+  }
+}
+
+// The claims take this rounding on trust, so it's tried wherever its answer changes.
+test "rounding goes to the nearest half, and a tie to the even one" {
+  sign = each(F32(1.0), -1.0)
+  for bits in 0..0x7BFF {
+    below = F32(units(F16.from_bits(u16(bits)))) / F32(one)
+    above = F32(units(F16.from_bits(u16(bits + 1)))) / F32(one)
+    tie = (below + above) / 2.0
+    expect F16.from_bits(u16(bits)).to_f32() == below
+    expect to_half(sign * below) == sign * below
+    expect to_half(sign * F32.from_bits(tie.bits() - 1)) == sign * below
+    expect to_half(sign * tie) == sign * if bits % 2 == 0 { below } else { above }
+    expect to_half(sign * F32.from_bits(tie.bits() + 1)) == sign * above
+  }
+}
+
+test "every fraction of the way between two whole levels matches the model" {
+  for run in 1..level_count {
+    line = Line.between(Knot.rounded(0.0, 0.0), Knot.rounded(F32(run), 1.0))
+    for level in 0..run {
+      expect F64(line.at(F32(level))) * F64(one) == F64(rounded(level * one, run))
+    }
+  }
+}
+
+test "a whole bank matches the model, wherever its knots are" (seed: u64) {
+  var rng = random.new(seed), inputs = Set.of([0, 0x63FE])
+  while inputs.size < knot_count { inputs.add(0x63FE - rng.below(0x2000)) }  // These are from 4 up.
+
+  var knots = diagonal()
+  for i, input in inputs.keys().sorted() {
+    knots[i] = Knot {
+      input: F16.from_bits(u16(input)),
+      output: F16.from_bits(u16(rng.below(0x63FF))),
+    }
+  }
+
+  registers = Registers.of(knots) else panic("the inputs are distinct")
+  expect registers.output(top_level) == knots[15].output.to_f32()
+  for i in 0..span_count {
+    for level in units(knots[i].input).ceil_div(one)..units(knots[i + 1].input).ceil_div(one) {
+      expected = model_output(knots[i], knots[i + 1], level)
+      expect F64(registers.output(level)) * F64(one) == F64(expected)
+    }
   }
 }
