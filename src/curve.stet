@@ -1,5 +1,9 @@
 // The measured curve, and how far an output is from it.
 import ./controller { Level, level_count, top_level }
+import ./meaning {
+  are_neighbors, is_between, is_straight, is_curve_of, fields_of, is_gap, is_understood,
+  measurement_on, range_at,
+}
 
 // How far an output may be from the curve, in codes.
 pub const tolerance = 1.0
@@ -32,28 +36,68 @@ pub table BadLine | message: Str {
 pub data MissingEnd { level: Level }
 
 // The readings so far, by level.
-pub type Readings { measured: [Target?; level_count] }
+pub type Readings {
+  measured: [Target?; level_count],
+  pub readonly lines: ProofOnly<List<List<u8>>>,
+}
+  claim every line in @lines { is_understood(line) }
+  claim every level in 0..1024 { identical(@measured[level], range_at(@lines, level)) }
+  claim every measured in @measured {
+    if measured is some(range) { -1.0 <= range.low <= range.high <= 1024.0 }
+  }
 
-pub fn Readings.new() -> Readings { Readings { measured: [none; level_count] } }
+pub fn Readings.new() -> Readings {
+  claim result.lines.size == 0
+
+  Readings { measured: [none; level_count], lines: proof_only([]) }
+}
 
 // Reads a line such as "512 223.1" or "512,223.1". A # starts a comment.
 pub fn Readings.add_line(edit self, line: [u8]) {
+  claim if succeeds { @lines == old @lines + [line] }
+
+  if parse_line(line) is some((level, reading)) {
+    earlier = @measured[level] else Target { low: reading, high: reading }
+    @measured[level] = Target { low: min(earlier.low, reading), high: max(earlier.high, reading) }
+  }
+
+  @lines = proof_only(@lines + [line])
+}
+
+// Returns none if the line is blank or a comment.
+fn parse_line(line: [u8]) -> (Level, Reading)? fails BadLine {
+  claim if succeeds { is_understood(line) }
+  claim if succeeds and result is none { measurement_on(line) is none }
+  claim if succeeds and result is some((level, reading)) {
+    measurement_on(line) is some(said) and said.level == level and identical(said.code, reading)
+  }
+
   content = line.cut('#').0.trim()
-  if content.is_empty() { return }
+  if content.is_empty() { return none }
 
   (level_text, reading_text) = split_fields(content) else fail BadLine.fields
   level = parse_level(level_text) else fail BadLine.level
   reading = parse_reading(reading_text) else fail BadLine.reading
-  @add(level, reading)
+  (level, reading)
 }
 
 const separators = ascii_set(" \t,")
 
 fn split_fields(content: [u8]) -> ([u8], [u8])? {
+  claim if result is not none { result == fields_of(content) }
+
   first_end = try content.find_in(separators)
   rest = content[first_end..].trim_start()
   second = (rest.strip_prefix(",") else rest).trim_start()
   if second.is_empty() or second.find_in(separators) is not none { return none }
+
+  spec gap = content.size - second.size - first_end
+  prove gap >= 0 and second == content[first_end + gap..]
+  prove not is_gap(second[0])
+  prove every i in first_end..content.size - rest.size { is_gap(content[i]) }
+  prove every i in first_end..first_end + gap { is_gap(content[i]) }
+  prove content[first_end..].find_where(byte => not is_gap(byte)) == gap
+  prove content.find_where(byte => byte is ' ' | '\t' | ',') == first_end
   (content[..first_end], second)
 }
 
@@ -61,35 +105,60 @@ fn parse_level(text: [u8]) -> Level? { Level.of(try text.to_int()) }
 
 fn parse_reading(text: [u8]) -> Reading? { Reading.of(try text.to_float()) }
 
-fn Readings.add(edit self, level: Level, reading: Reading) {
-  earlier = @measured[level] else Target { low: reading, high: reading }
-  @measured[level] = Target { low: min(earlier.low, reading), high: max(earlier.high, reading) }
-}
-
 // Joins the measured levels with straight lines.
 pub fn Readings.curve(self) -> Curve {
+  claim succeeds == (range_at(@lines, 0) is not none and range_at(@lines, 1023) is not none)
+  claim if succeeds { is_curve_of(result, @lines) }
+
   black = @measured[0] else fail MissingEnd { level: 0 }
   if @measured[top_level] is none { fail MissingEnd { level: top_level } }
 
   var targets = [black; level_count]
   var previous: Level = 0
   for level in 1..level_count {
-    end = @measured[level] else continue
-    start = targets[previous]
-    for between in previous + 1..level {
-      targets[between] = Target {
-        low: blend(start.low, end.low, between - previous, level - previous),
-        high: blend(start.high, end.high, between - previous, level - previous),
+    invariant previous < level and @measured[previous] is not none
+    invariant every skipped in previous + 1..level { @measured[skipped] is none }
+    invariant every done in 0..level {
+      if @measured[done] is some(range) { identical(targets[done], range) }
+    }
+
+    invariant every last in 0..level {
+      every first in 0..last {
+        if are_neighbors(@lines, first, last) {
+          last <= previous and is_straight(targets, first, last)
+        }
       }
     }
 
-    targets[level] = end
+    targets[level] = @measured[level] else continue
+    fill_between(edit targets, previous, level)
     previous = level
   }
 
   Curve { targets }
 }
 
+fn fill_between(edit targets: [Target; level_count], first: Level, last: Level) {
+  proved require first < last
+  proved require -1.0 <= targets[first].low <= targets[first].high <= 1024.0
+  proved require -1.0 <= targets[last].low <= targets[last].high <= 1024.0
+  claim is_straight(targets, first, last)
+  claim every level in 0..1024 {
+    first < level < last or identical(targets[level], (old targets)[level])
+  }
+
+  (start, end) = (targets[first], targets[last])
+  for level in first + 1..last {
+    targets[level] = Target {
+      low: blend(start.low, end.low, level - first, last - first),
+      high: blend(start.high, end.high, level - first, last - first),
+    }
+  }
+}
+
 fn blend(start: F64, end: F64, step: Int, steps: Int) -> F64 {
+  proved require -1.0 <= start <= 1024.0, -1.0 <= end <= 1024.0, 0 < step < steps < 1024
+  claim is_between(result, start, end, step, steps)
+
   start + (end - start) * F64(step) / F64(steps)
 }

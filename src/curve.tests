@@ -60,3 +60,8 @@ test "no line can crash the reader" (line: List<u8>) {
   var readings = Readings.new()
   readings.add_line(line) catch _ {}
 }
+
+// The claims cover the lines that are accepted, so this checks that fair ones are.
+test "any reading in range is accepted, to its last digit" (level: Level, reading: Reading) {
+  expect parse_line("{level}{each(" ", ",", "\t, ")}{reading}") == (level, reading)
+}

@@ -1,6 +1,7 @@
 // Decides whether registers may be flashed. Nothing here trusts the search that proposed them.
 import ./controller { Level, Registers, SpanIndex, level_count }
-import ./curve { Curve }
+import ./curve { Curve, Target }
+import ./meaning { is_curve_of, measurement_on, range_holds_reading }
 
 // Registers, with the curve that they were checked against. Only `approve` makes one.
 pub type Approved { pub readonly registers: Registers, pub readonly curve: Curve }
@@ -53,5 +54,29 @@ pub proof fn readings_agree(approved: Approved, level: Level) {
 
   spec output = F64(approved.registers.output(level))
   prove output - target.low <= 1.0 and target.high - output <= 1.0
+  prove -4.0 <= output <= 2048.0
+}
+
+// No line of the file has a reading that's more than one code from what the controller puts out.
+pub proof fn every_reading_is_met(approved: Approved, lines: [List<u8>], at: Int) {
+  require is_curve_of(approved.curve, lines) and 0 <= at < lines.size
+
+  claim if measurement_on(lines[at]) is some(measured) {
+    (F64(approved.registers.output(measured.level)) - measured.code).abs() <= 1.000000001
+  }
+
+  if measurement_on(lines[at]) is some(measured) {
+    range_holds_reading(lines, at, measured)
+    spec output = F64(approved.registers.output(measured.level))
+    near_both_ends(output, approved.curve.targets[measured.level], measured.code)
+  }
+}
+
+proof fn near_both_ends(output: F64, target: Target, code: F64) {
+  require -1.0 <= target.low <= code <= target.high <= 1024.0
+  require output - target.low <= 1.0 and target.high - output <= 1.0
+
+  claim (output - code).abs() <= 1.000000001
+
   prove -4.0 <= output <= 2048.0
 }

@@ -1,0 +1,107 @@
+// What a file of measurements says, for claims to use. It shares nothing with the reader in
+// curve.stet that it judges, so keep it that way.
+import ./curve { Curve, Target }
+
+// Whether no line was passed over, each measured level has just the range of its readings, and the
+// other levels lie on straight lines between their measured neighbors.
+pub spec fn is_curve_of(curve: Curve, lines: [List<u8>]) -> Bool {
+  (every line in lines { is_understood(line) })
+    and range_at(lines, 0) is not none
+    and range_at(lines, 1023) is not none
+    and (every level in 0..1024 {
+      if range_at(lines, level) is some(range) { identical(curve.targets[level], range) }
+    })
+    and every last in 0..1024 {
+      every first in 0..last {
+        if are_neighbors(lines, first, last) { is_straight(curve.targets, first, last) }
+      }
+    }
+}
+
+pub spec fn are_neighbors(lines: [List<u8>], first: Int, last: Int) -> Bool {
+  range_at(lines, first) is not none
+    and range_at(lines, last) is not none
+    and every level in first + 1..last { range_at(lines, level) is none }
+}
+
+pub spec fn is_straight(targets: [Target; 1024], first: Int, last: Int) -> Bool {
+  0 <= first < last < 1024 and every level in first + 1..last {
+    is_between(
+      targets[level].low,
+      targets[first].low,
+      targets[last].low,
+      level - first,
+      last - first,
+    )
+      and is_between(
+        targets[level].high,
+        targets[first].high,
+        targets[last].high,
+        level - first,
+        last - first,
+      )
+  }
+}
+
+// Whether the code is `step` of `steps` along the way, to within a billionth.
+pub spec fn is_between(code: F64, start: F64, end: F64, step: Int, steps: Int) -> Bool {
+  opaque
+
+  0 < step < steps < 1024
+    and (code - (start * F64(steps - step) + end * F64(step)) / F64(steps)).abs() <= 1e-9
+}
+
+pub spec data Measurement { level: Int, code: F64 }
+
+spec fn content_of(line: [u8]) -> [u8] { line[..line.find('#') else line.size].trim() }
+
+// A measurement is a whole number, then spaces or commas, and then a number that fills the rest.
+pub spec fn measurement_on(line: [u8]) -> Measurement? {
+  (level, code) = try fields_of(content_of(line))
+  if code.size > 1 << 48 { return none }  // Code can't hold a line that's this long.
+  Measurement { level: try parsed_int(level), code: try code.to_float() }
+}
+
+pub spec fn fields_of(content: [u8]) -> ([u8], [u8])? {
+  end = try content.find_where(byte => byte is ' ' | '\t' | ',')
+  gap = try content[end..].find_where(byte => not is_gap(byte))
+  (content[..end], content[end + gap..])
+}
+
+pub spec fn is_gap(byte: u8) -> Bool { byte.is_space() or byte == ',' }
+
+// Whether the line is blank, a comment, or a measurement that's in range.
+pub spec fn is_understood(line: [u8]) -> Bool {
+  content_of(line).size == 0
+    or (measurement_on(line) is some(m) and 0 <= m.level <= 1023 and -1.0 <= m.code <= 1024.0)
+}
+
+// Returns the lowest and highest readings that the lines have for a level.
+pub spec fn range_at(lines: [List<u8>], level: Int) -> Target? {
+  last = lines.last() else return none
+  earlier = range_at(lines[..lines.size - 1], level)
+  measured = measurement_on(last) else return earlier
+  if measured.level != level { return earlier }
+  range = earlier else return Target { low: measured.code, high: measured.code }
+  Target { low: min(range.low, measured.code), high: max(range.high, measured.code) }
+}
+
+// No reading is lost, however many others its level has, and wherever they are in the file.
+pub proof fn range_holds_reading(lines: [List<u8>], at: Int, measured: Measurement) {
+  require every line in lines { is_understood(line) }
+  require 0 <= at < lines.size and identical(measurement_on(lines[at]), measured)
+
+  claim range_at(lines, measured.level) is some(range)
+    and -1.0 <= range.low <= measured.code <= range.high <= 1024.0
+
+  range_is_in_bounds(lines[..lines.size - 1], measured.level)
+  if at < lines.size - 1 { range_holds_reading(lines[..lines.size - 1], at, measured) }
+}
+
+proof fn range_is_in_bounds(lines: [List<u8>], level: Int) {
+  require every line in lines { is_understood(line) }
+
+  claim if range_at(lines, level) is some(range) { -1.0 <= range.low <= range.high <= 1024.0 }
+
+  if lines.size > 0 { range_is_in_bounds(lines[..lines.size - 1], level) }
+}
