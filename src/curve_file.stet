@@ -2,20 +2,84 @@
 import io
 import system { Stdin }
 import ./curve { BadLine, Curve, MissingEnd, Readings }
+import ./meaning { is_curve_of, lines_of }
 
 pub data BadFile { line_number: Int, problem: BadLine }
 
+const byte_order_mark: [u8; 3] = [0xEF, 0xBB, 0xBF]
+
 // Reads standard input if there's no path.
 pub fn read(path: Path?) -> Curve {
-  var readings = Readings.new(), line_number = 0
-  io.reader_or_stdin(path).each_line(line => {
-    line_number += 1
-    readings.add_line(line)
-  }) catch BadLine(problem) {
-    fail BadFile { line_number, problem }
+  claim never uses files except [files.read]
+  claim if succeeds {
+    any io.reader_or_stdin(opened) returned input {
+      opened == path and every contents: List<u8> {
+        if io.holds(input.name, contents) { is_curve_of(result, lines_of(contents)) }
+      }
+    }
   }
 
-  readings.curve()
+  var input = io.reader_or_stdin(path)
+  read_lines(edit input).curve()
+}
+
+// This splits the lines itself, since a proof can't see what `each_line` reads.
+fn read_lines(edit input: io.Reader) -> Readings {
+  proved require input.position() == 0 and input.end == system.no_limit
+  claim never uses files except [files.read]
+  claim every contents: List<u8> {
+    if succeeds and io.holds(old input.name, contents) { result.lines == lines_of(contents) }
+  }
+
+  _ = input.fill(byte_order_mark.size)
+  if input.buffered().starts_with(byte_order_mark) { input.skip(byte_order_mark.size) }
+
+  var readings = Readings.new(), line_number = 1
+  loop {
+    invariant input.name == old input.name and input.end == system.no_limit
+    invariant every contents: List<u8> {
+      if io.holds(input.name, contents) {
+        input.position() <= contents.size
+          and readings.lines + contents[input.position()..].parts('\n') == lines_of(contents)
+      }
+    }
+
+    size = buffer_line(edit input)
+    readings.add_line(input.buffered()[..size]) catch problem {
+      fail BadFile { line_number, problem }
+    }
+
+    if size == input.buffered().size { return readings }
+    input.skip(size + 1)
+    line_number += 1
+  }
+}
+
+// Reads until the buffer has the next line feed or the input ends, and returns the line's size.
+fn buffer_line(edit input: io.Reader) -> Size fails io.Error {
+  proved require input.end == system.no_limit
+  claim never uses files except [files.read]
+  claim input.name == old input.name and input.end == old input.end
+  claim input.position() == (old input).position()
+  claim if succeeds { result == input.buffered().find_or_end('\n') }
+  claim every contents: List<u8> {
+    if succeeds and io.holds(input.name, contents) and input.position() <= contents.size {
+      rest = contents[input.position()..]
+      input.buffered().is_prefix_of(rest)
+        and (result < input.buffered().size or result == rest.size)
+    }
+  }
+
+  var searched: Size = 0
+  loop {
+    invariant input.name == old input.name and input.end == old input.end
+    invariant input.position() == (old input).position() and searched <= input.buffered().size
+    invariant every i in 0..searched { input.buffered()[i] != '\n' }
+
+    if input.fill(searched + 1) == searched { return searched }
+    searched += input.buffered()[searched..].find_or_end('\n')
+    if searched < input.buffered().size { return searched }
+  }
 }
 
 // Returns the file that `read` would read, or none if standard input is a stream. Ask before you

@@ -2,6 +2,11 @@
 // curve.stet that it judges, so keep it that way.
 import ./curve { Curve, Target }
 
+// A file's lines, without the byte-order mark that a spreadsheet may put first.
+pub spec fn lines_of(contents: [u8]) -> [List<u8>] {
+  (contents.strip_prefix([0xEF, 0xBB, 0xBF]) else contents).parts('\n')
+}
+
 // Whether no line was passed over, each measured level has just the range of its readings, and the
 // other levels lie on straight lines between their measured neighbors.
 pub spec fn is_curve_of(curve: Curve, lines: [List<u8>]) -> Bool {
