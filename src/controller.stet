@@ -139,6 +139,14 @@ proof fn is_only_span(registers: Registers, level: Level, span: SpanIndex) {
   no_two_knots_share_an_input(registers)
 }
 
+// Each span's levels are an unbroken run.
+pub proof fn spans_are_in_order(registers: Registers, earlier: Level, later: Level) {
+  require earlier <= later
+  claim registers.span_of(earlier) <= registers.span_of(later)
+
+  no_two_knots_share_an_input(registers)
+}
+
 // A register holds any level exactly. The prover can't see that, so the build tries them all.
 pub proof fn level_is_exact(level: Level) {
   spec register = F16.from_f32(F32(level))

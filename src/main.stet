@@ -83,6 +83,15 @@ fn print_report(registers: Registers, curve: Curve) fails Failure {
 }
 
 fn run(options: Options) fails Failure {
+  // What the technician reads is the refusal's own span, levels and error.
+  claim every verdict.approve(_, _) failed refusal {
+    span = refusal.span
+    name = "span {span.index} (levels {span.first}-{span.last})"
+    miss = "is off by {report.error_text(span.error)} at level {span.worst_level}"
+    fails Failure { exit: :refused, message }
+      and message == "no registers were written: {name} {miss}"
+  }
+
   (origin, curve) = read_curve(options.curve)
   if would_overwrite_curve(origin, options.registers) {
     fail Failure { exit: :bad_input, message: "the registers would overwrite the curve" }
@@ -91,7 +100,7 @@ fn run(options: Options) fails Failure {
   registers = search.propose(curve)
   print_report(registers, curve)
   approved = verdict.approve(registers, curve) catch refusal {
-    message = "no registers were written: {report.refusal_text(refusal, registers, curve)}"
+    message = "no registers were written: {report.describe(refusal.span)}"
     fail Failure { exit: :refused, message }
   }
 
@@ -101,6 +110,10 @@ fn run(options: Options) fails Failure {
 }
 
 fn main() -> u8 {
+  claim after verdict.approve(_, _) returned _ { io.save called }
+  claim if verdict.approve failed _ { result == 1 and io.save never called }
+  claim if cli.read returned _ { (result == 0) == (io.save returned _) }
+
   options = cli.read<Options>("gamma-knots") catch e { return cli.report(e) }
   run(options) catch failure {
     return io.report(failure.exit.code, "gamma-knots: {system.unquoted_line(failure.message)}")

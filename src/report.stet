@@ -1,35 +1,28 @@
 // What the technician reads: every level's error, every span's, and where to measure again.
 import unicode
-import ./controller { Level, Registers, SpanIndex, level_count }
+import ./controller { Registers, level_count }
 import ./curve { Curve, Target, tolerance }
-import ./verdict { Refusal, error_at }
+import ./spans { Span, all_spans, error_at }
 
 // How many spans are highlighted when none misses.
 const worst_count = 3
 
-data Span { index: SpanIndex, first: Level, last: Level, worst_level: Level, error: F64 }
-
-fn Span.name(self) -> Text { "span {@index} (levels {@first}-{@last})" }
-
-fn spans(registers: Registers, curve: Curve) -> List<Span> {
-  var found = List<Span>()
-  for level in 0..level_count {
-    index = registers.span_of(level)
-    error = error_at(registers, curve, level)
-    if found.last()?.index != index {
-      found.push(Span { index, first: level, last: level, worst_level: level, error })
-    }
-
-    edit span = found[found.size - 1]
-    span.last = level
-    if error > span.error { (span.worst_level, span.error) = (level, error) }
-  }
-
-  found
-}
-
 // Returns every span that misses, or else the few that come closest to it, worst first.
 fn worst_spans(all: [Span]) -> List<Span> {
+  claim every span in result {
+    any given in all { identical(given, span) }
+  }
+
+  claim every span in all {
+    if span.error > 1.0 {
+      any named in result { identical(named, span) }
+    }
+  }
+
+  claim if all.any(span => span.error > 1.0) {
+    every span in result { span.error > 1.0 }
+  }
+
   ranked = all.filter(span => span.error > 0.0).sorted_by(span => -span.error)
   misses = ranked.filter(span => span.error > tolerance)
   if misses.is_empty() { copy ranked.first_items(worst_count) } else { misses }
@@ -37,7 +30,7 @@ fn worst_spans(all: [Span]) -> List<Span> {
 
 // The summary comes last, so that it's what is left on the screen.
 pub fn text(registers: Registers, curve: Curve, has_styles: Bool) -> Text {
-  all = spans(registers, curve)
+  all = all_spans(registers, curve)
   worst = worst_spans(all)
   highlighted = worst.map(span => span.index)
 
@@ -76,14 +69,9 @@ fn summary(worst: [Span]) -> Text {
   lines
 }
 
-fn describe(span: Span) -> Text {
-  "{span.name()} is off by {error_text(span.error)} at level {span.worst_level}"
-}
-
-pub fn refusal_text(refusal: Refusal, registers: Registers, curve: Curve) -> Text {
-  span = spans(registers, curve).first_where(span => span.index == refusal.span)
-    else panic("a refusal's span has a level in it")
-  describe(span)
+pub fn describe(span: Span) -> Text {
+  name = "span {span.index} (levels {span.first}-{span.last})"
+  "{name} is off by {error_text(span.error)} at level {span.worst_level}"
 }
 
 fn target_text(target: Target) -> Text {
@@ -92,7 +80,7 @@ fn target_text(target: Target) -> Text {
 }
 
 // A miss is never rounded down to 1.000, which would look like a pass.
-fn error_text(error: F64) -> Text {
+pub fn error_text(error: F64) -> Text {
   (if error > tolerance { max(error, tolerance + 0.001) } else { error }).to_fixed(3)
 }
 

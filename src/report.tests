@@ -1,6 +1,6 @@
 import ./curve { Target }
 import ./samples { diagonal_curve, diagonal_registers }
-import ./verdict { Refusal }
+import ./spans { span_around }
 
 fn report_with(moved: [(Int, F64)], has_styles: Bool = false) -> Text {
   text(diagonal_registers(), diagonal_curve(moved), has_styles)
@@ -58,6 +58,6 @@ test "repeated readings show as a range" {
 
 test "a refusal gives its span's levels" {
   curve = diagonal_curve([(1023, -1.5)])
-  expect refusal_text(Refusal { span: 14, level: 1023 }, diagonal_registers(), curve)
+  expect describe(span_around(diagonal_registers(), curve, 1023))
     == "span 14 (levels 896-1023) is off by 1.500 at level 1023"
 }

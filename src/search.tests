@@ -3,7 +3,7 @@ import ./candidates { candidates }
 import ./controller { Knot, Line, Registers, knot_count }
 import ./curve { Curve, Target }
 import ./samples { curve_of }
-import ./verdict { error_at }
+import ./spans { error_at }
 
 // What a path's misses cost, as the sum of their squared widths, and then its squared error.
 type Score = (Int, F64)

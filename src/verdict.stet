@@ -1,14 +1,15 @@
 // Decides whether registers may be flashed. Nothing here trusts the search that proposed them.
-import ./controller { Level, Registers, SpanIndex, level_count }
-import ./curve { Curve, Target }
+import ./controller { Level, Registers, top_level }
+import ./curve { Curve, Target, tolerance }
 import ./meaning { is_curve_of, measurement_on, range_holds_reading }
+import ./spans { Span, error_at, is_accurate, span_around, worst_level }
 
 // Registers, with the curve that they were checked against. Only `approve` makes one.
 pub type Approved { pub readonly registers: Registers, pub readonly curve: Curve }
   claim every level in 0..1024 { is_within_one_code(@registers, @curve, level) }
 
-// Names the level that misses by the most, and its span.
-pub data Refusal { span: SpanIndex, level: Level }
+// Names the span that misses by the most.
+pub data Refusal { span: Span }
 
 spec fn is_within_one_code(registers: Registers, curve: Curve, level: Level) -> Bool {
   output = F64(registers.output(level))
@@ -21,27 +22,20 @@ pub fn approve(registers: Registers, curve: Curve) -> Approved fails Refusal {
     identical(result.registers, registers) and identical(result.curve, curve)
   }
 
-  claim if fails Refusal { span, level } {
-    not is_within_one_code(registers, curve, level) and span == registers.span_of(level)
+  claim if fails Refusal { span } {
+    is_accurate(span, registers, curve)
+      and span.error > 1.0
+      and not is_within_one_code(registers, curve, span.worst_level)
+      and every level in 0..1024 { error_at(registers, curve, level) <= span.error }
   }
 
-  var worst_miss: Level? = none
-  for level in 0..level_count {
-    if curve.targets[level].accepts(registers.output(level)) { continue }
-    if worst_miss is some(worst)
-        and error_at(registers, curve, worst) >= error_at(registers, curve, level) {
-      continue
-    }
-
-    worst_miss = level
+  prove every level in 0..1024 {
+    is_within_one_code(registers, curve, level) == (error_at(registers, curve, level) <= 1.0)
   }
 
-  if worst_miss is some(level) { fail Refusal { span: registers.span_of(level), level } }
+  worst = span_around(registers, curve, worst_level(registers, curve, 0, top_level))
+  if worst.error > tolerance { fail Refusal { span: worst } }
   Approved { registers, curve }
-}
-
-pub fn error_at(registers: Registers, curve: Curve, level: Level) -> F64 {
-  curve.targets[level].error(registers.output(level))
 }
 
 // Measurements that contradict each other are never flashed, whatever the controller computes.

@@ -6,12 +6,15 @@ test "an error of exactly one code is approved" {
 }
 
 test "the least bit more is refused, at either end and on either side of a knot" {
-  (level, span) = each((0, 0), (63, 0), (64, 1), (1023, 14))
+  (level, index) = each((0, 0), (63, 0), (64, 1), (1023, 14))
   curve = diagonal_curve([(level, each(1.000001, -1.000001))])
-  expect approve(diagonal_registers(), curve) fails Refusal { span, level }
+  expect approve(diagonal_registers(), curve) fails Refusal {
+    span: Span { index, worst_level: level, .. },
+  }
 }
 
 test "a refusal names the worst miss, or the first of equals" {
   curve = diagonal_curve([(10, 2.0), (200, -5.0), (400, 5.0), (700, 3.0)])
-  expect approve(diagonal_registers(), curve) fails Refusal { span: 3, level: 200 }
+  span = Span { index: 3, first: 192, last: 255, worst_level: 200, error: 5.0 }
+  expect approve(diagonal_registers(), curve) fails Refusal { span }
 }
