@@ -23,7 +23,7 @@ pub fn Knot.rounded(input: F32, output: F32) -> Knot {
 pub type Registers { pub readonly knots: [Knot; knot_count] }
   claim is_well_formed(@knots)
 
-spec fn is_well_formed(knots: [Knot; knot_count]) -> Bool {
+pub spec fn is_well_formed(knots: [Knot; knot_count]) -> Bool {
   knots[0].input.to_f32() == 0.0
     and knots[15].input.to_f32() == 1023.0
     and (every i in 0..15 { knots[i].input.to_f32() < knots[i + 1].input.to_f32() })
@@ -31,7 +31,7 @@ spec fn is_well_formed(knots: [Knot; knot_count]) -> Bool {
 }
 
 // Whether the sign bit is clear, and the exponent isn't that of an infinity or a NaN.
-spec fn is_writable(register: F16) -> Bool {
+pub spec fn is_writable(register: F16) -> Bool {
   register.bits() >> 15 == 0 and (register.bits() >> 10) & 0b11111 != 0b11111
 }
 

@@ -3,15 +3,19 @@
 // A span that stays within the tolerance costs its squared error. One that misses costs far more,
 // and more again the wider it is. So the path fits the curve if any path does, and otherwise the
 // spans that miss close in on the readings that are in the way.
+part search_facts
+
 import parallel
-import ./candidates { candidates }
+import ./candidates { candidates, is_candidate }
 import ./cone { Cone }
-import ./controller { Knot, Line, Registers, knot_count, level_count, span_count }
+import ./controller { Knot, Line, Registers, is_writable, knot_count, level_count, span_count }
 import ./curve { Curve, Target }
 
 // Returns the best registers that it can find, which still have to be approved.
 pub fn propose(curve: Curve) -> Registers {
-  Registers.of(cheapest_path(curve.targets)) else panic("the candidates make well-formed registers")
+  claim never panics
+
+  Registers.of(cheapest_path(curve.targets)) else never
 }
 
 // This is more than all the spans that fit can cost together, which is under 2 for each level.
@@ -26,6 +30,11 @@ const no_routes = Routes { cost: [F32.infinity(); knot_count], via: [0; knot_cou
 
 // Keeps the cheaper route in each lane, where the other routes cost `extra` to get to.
 inline fn Routes.merge(edit self, extra: F32, cost: Costs, via: [u32; knot_count]) {
+  claim every lane in 0..16 {
+    (identical(@cost[lane], (old @cost)[lane]) and @via[lane] == (old @via)[lane])
+      or (cost[lane] < F32.infinity() and @via[lane] == via[lane])
+  }
+
   for lane in 0..knot_count {
     total = extra + cost[lane]
     @via[lane] = if total < @cost[lane] { via[lane] } else { @via[lane] }
@@ -45,6 +54,9 @@ inline fn Routes.would_gain(self, extra: F32, cost: Costs) -> Bool {
 
 // The same costs as seen from the knot before, which has one more span to go.
 fn one_span_earlier(cost: Costs) -> Costs {
+  claim result[0] == F32.infinity()
+    and every lane in 1..16 { identical(result[lane], cost[lane - 1]) }
+
   var earlier = no_routes.cost
   earlier[1..].copy_from(cost[..span_count])
   earlier
@@ -64,18 +76,35 @@ type Graph {
   knots: List<Knot> = [],
   onward: List<Costs> = [],  // These are already `one_span_earlier`.
   next: List<[u32; knot_count]> = [],
+  levels: ProofOnly<List<Int>> = proof_only([]),
 }
 
 fn cheapest_path(targets: [Target]) -> [Knot; knot_count] {
   require knot_count <= targets.size <= level_count
 
+  claim result[0].input.to_f32() == 0.0 and result[15].input.to_f32() == F32(targets.size - 1)
+  claim every i in 0..15 { result[i].input.to_f32() < result[i + 1].input.to_f32() }
+  claim every knot in result { is_writable(knot.input) and is_writable(knot.output) }
+
   var graph = Graph { stages: List.filled(targets.size, Stage {}) }
-  for level in reverse 0..targets.size { graph.add_level(targets, level) }
+  for level in reverse 0..targets.size {
+    invariant graph.stages.size == targets.size and graph.is_built_from(level)
+
+    graph.add_level(targets, level)
+  }
 
   var index = graph.stages[0].best.via[span_count]
   var path = [graph.knots[index]; knot_count]
   for span in 0..span_count {
+    invariant index < graph.levels.size and can_finish(graph.top() - graph.levels[index], 15 - span)
+    invariant path[0].input.to_f32() == 0.0 and is_candidate(path[span], graph.levels[index])
+    invariant every i in 0..span { path[i].input.to_f32() < path[i + 1].input.to_f32() }
+    invariant every knot in path { is_writable(knot.input) and is_writable(knot.output) }
+
+    spec previous = index
     index = graph.next[index][span_count - span]
+    prove is_step(graph.levels, graph.top(), graph.levels[previous], index, 14 - span)
+    proof inputs_rise(path[span], graph.levels[previous], graph.knots[index], graph.levels[index])
     path[span + 1] = graph.knots[index]
   }
 
@@ -83,32 +112,72 @@ fn cheapest_path(targets: [Target]) -> [Knot; knot_count] {
 }
 
 fn Graph.add_level(edit self, targets: [Target], level: Size) {
+  proved require @stages.size == targets.size and @is_built_from(level + 1)
+  claim @stages.size == targets.size and @is_built_from(level)
+
   var fallback = @routes_that_miss(level)
   if level == targets.size - 1 { fallback.cost[0] = 0.0 }  // Every route ends here.
 
   // Spans only lead to later levels, so one level's candidates don't depend on each other.
   knots = candidates(level, targets[level])
-  all_routes = parallel.map(
-    knots,
-    knot => @cheapest_routes(knot, fallback, targets[level..], @stages[level..]),
-  )
+  all_routes =
+    parallel.map(knots, knot => @cheapest_routes(level, knot, fallback, targets[level..]))
+  @add_stage(level, knots, all_routes)
+}
+
+fn Graph.add_stage(edit self, level: Size, take knots: List<Knot>, all_routes: [Routes]) {
+  proved require @is_built_from(level + 1)
+    and 1 <= knots.size <= 18
+    and all_routes.size == knots.size
+  proved require every knot in knots { is_candidate(knot, level) }
+  proved require every routes in all_routes { @starts_at(routes, level) }
+  claim @stages.size == old @stages.size and @is_built_from(level)
 
   var stage = Stage { first: @knots.size, end: @knots.size + knots.size }
+  stage.best.via = [u32(stage.first); knot_count]
   for offset, routes in all_routes {
+    invariant every lane in 0..16 { stage.first <= stage.best.via[lane] < stage.end }
+    invariant are_feasible(stage.best.cost, @top() - level, 0)
+    invariant @onward.size == @next.size == stage.first + offset
+    invariant every index in 0..stage.first {
+      identical(@onward[index], (old @onward)[index]) and @next[index] == (old @next)[index]
+    }
+
+    invariant every index in stage.first..@onward.size {
+      are_feasible(@onward[index], @top() - level, 1)
+        and are_steps(@next[index], @levels, @top(), level)
+    }
+
     stage.best.merge(0.0, routes.cost, [u32(stage.first + offset); knot_count])
     @onward.push(one_span_earlier(routes.cost))
     @next.push(routes.via)
   }
 
   stage.least_onward = one_span_earlier(stage.best.cost)
+  @levels = proof_only(@levels + knots.map(_ => Int(level)))
   @knots.append(knots)
   @stages[level] = stage
 }
 
 // A span that's allowed to miss can end on any later level, so there's always some route.
 simd fn Graph.routes_that_miss(self, level: Size) -> Routes {
-  var routes = no_routes
+  proved require @is_built_from(level + 1)
+  claim @starts_at(result, level)
+
+  if level == @stages.size - 1 { return no_routes }
+
+  // Until a lane has a cost, it goes to the next level, or straight to the last if it has to.
+  var routes = Routes { ..no_routes, via: @stages[level + 1].best.via }
+  routes.via[0] = @stages[@stages.size - 1].best.via[0]
   for width in 1..@stages.size - level {
+    invariant every lane in 0..16 {
+      if routes.cost[lane] < F32.infinity() { lane < @top() - level }
+    }
+
+    invariant every lane in 0..16 {
+      if lane < @top() - level { is_step(@levels, @top(), level, routes.via[lane], lane) }
+    }
+
     best = @stages[level + width].best
     routes.merge(miss_cost(width), best.cost, best.via)
   }
@@ -118,25 +187,34 @@ simd fn Graph.routes_that_miss(self, level: Size) -> Routes {
   earlier
 }
 
-// This is the hot loop. The targets and stages begin at the level of `start`. The slow part is to
+// This is the hot loop. The targets begin at the level of `start`. The slow part is to
 // run the controller over a span, so that's left until the span is known to be worth having.
 simd fn Graph.cheapest_routes(
   self,
+  level: Size,
   start: Knot,
   fallback: Routes,
   targets: [Target],
-  stages: [Stage],
 ) -> Routes {
+  proved require @is_built_from(level + 1) and targets.size == @stages.size - level
+  proved require @starts_at(fallback, level)
+  claim @starts_at(result, level)
+
+  stages = @stages[level..]
   var cone = Cone.new(start.output.to_f32(), targets[0])
-  var routes = no_routes
+  var routes = Routes { ..no_routes, via: fallback.via }
 
   // So far the cone covers one level, so a span that misses still prefers to start on the curve.
   routes.merge(cone.least_squared_error(), fallback.cost, fallback.via)
 
   for width in 1..targets.size {
+    invariant @starts_at(routes, level)
+
     stage = stages[width]
     if routes.would_gain(cone.least_squared_error(), stage.least_onward) {
       for index in stage.first..stage.end {
+        invariant @starts_at(routes, level)
+
         end = @knots[index]
         if not cone.might_fit(end.output.to_f32()) { continue }
         cost = cone.squared_error(end.output.to_f32())
