@@ -2,6 +2,8 @@
 //
 // Reads a measured curve, fits the knots, prints their errors, and writes the register file if
 // they're approved.
+must only panic explicitly
+
 import cli
 import io
 import system
@@ -110,6 +112,7 @@ fn run(options: Options) fails Failure {
 }
 
 fn main() -> u8 {
+  claim cli.read called
   claim after verdict.approve(_, _) returned _ { io.save called }
   claim if verdict.approve failed _ { result == 1 and io.save never called }
   claim if cli.read returned _ { (result == 0) == (io.save returned _) }

@@ -97,13 +97,14 @@ fn mark(error: F64, is_in_worst_span: Bool) -> Mark {
 data Row { cells: List<Text>, mark: Mark = :plain }
 
 fn format_rows(rows: [Row], has_styles: Bool) -> Text {
+  require rows.size > 0
+
   right_aligned = List.filled(rows[0].cells.size, unicode.Align.right)
   var output = ""
   for i, line in unicode.format_table(rows.map(row => row.cells), right_aligned).lines() {
-    marked = "{line}{rows[i].mark.suffix}"
-    output.add(
-      if has_styles and rows[i].mark != :plain { in_reverse_video(marked) } else { marked }
-    )
+    row = rows.get(i) else panic("a table has one line for each row")
+    marked = "{line}{row.mark.suffix}"
+    output.add(if has_styles and row.mark != :plain { in_reverse_video(marked) } else { marked })
     output.push('\n')
   }
 
