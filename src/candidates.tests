@@ -1,4 +1,5 @@
 import ./curve { Target }
+import ./plain_search { plain_outputs }
 
 fn outputs(low: F64, high: F64) -> List<F32> {
   candidates(7, Target { low, high }).map(knot => knot.output.to_f32())
@@ -28,5 +29,26 @@ test "no level is changed by rounding" {
   for level in 0..1024 {
     knots = candidates(level, Target { low: 1.0, high: 1.0 })
     expect knots.all(knot => knot.input.to_f32() == F32(level))
+  }
+}
+
+test "the candidates are those that NOTES.md lists, at any brightness" (
+  level: Level,
+  sixty_fourths: SixtyFourths,
+  nudge: i8,
+  spread: u8,
+) {
+  low = (F64(sixty_fourths) / 64.0 + F64(nudge) * 1e-4).clamp(-1.0, 1024.0)
+  target = Target { low, high: min(low + F64(spread) / 64.0, 1024.0) }
+  expect candidates(level, target).map(knot => F64(knot.output.to_f32())) == plain_outputs(target)
+}
+
+type SixtyFourths = Int where -64 <= it <= 1024 * 64
+
+test "the candidates are right on a sweep from black to white" {
+  spread = each(0.0, 0.7, 1.95)
+  for step in -32..=1022 * 32 {
+    target = Target { low: F64(step) / 32.0, high: F64(step) / 32.0 + spread }
+    expect outputs(target.low, target.high).map(code => F64(code)) == plain_outputs(target)
   }
 }

@@ -1,7 +1,7 @@
 import random
-import ./candidates { candidates }
 import ./controller { Knot, Line, Registers, knot_count }
 import ./curve { Curve, Target }
+import ./plain_search { can_fit, is_close, plain_knots }
 import ./samples { curve_of }
 import ./spans { error_at }
 
@@ -20,7 +20,7 @@ fn span_score(start: Knot, end: Knot, targets: [Target]) -> Score {
   for step in 0..width {
     target = targets[first + step]
     output = Line.between(start, end).at(F32(first + step))
-    if not target.accepts(output) { return (width * width, 0.0) }
+    if not is_close(F64(output), target) { return (width * width, 0.0) }
     error += (F64(start.output.to_f32()) + rise * F64(step) / F64(width) - target.middle()).powi(2)
   }
 
@@ -35,9 +35,7 @@ fn plus(a: Score, b: Score) -> Score { (a.0 + b.0, a.1 + b.1) }
 
 // The plain version tries a span between every two candidates, and works forward.
 fn plain_best_score(targets: [Target]) -> Score {
-  var knots = List<Knot>()
-  for level, target in targets { knots.append(candidates(level, target)) }
-
+  knots = plain_knots(targets).map(((_, knot)) => knot)
   unreached: Score = (1 << 40, 0.0)
   var scores = List.filled(knots.size, [unreached; knot_count]), best = unreached
   for j, end in knots {
@@ -68,8 +66,29 @@ fn wandering(seed: Int, size: Int, roughness: F64) -> List<Target> {
   })
 }
 
+// A short curve that bends upward from this code, with noise.
+fn dark(seed: Int, size: Int, black: F64, roughness: F64) -> List<Target> {
+  var rng = random.new(u64(seed))
+  bend = rng.float() * 0.1
+  List.filled_by(size, level => {
+    code = max(black + bend * F64(level).pow(2.2) + (rng.float() - 0.5) * roughness, -1.0)
+    Target { low: code, high: code + F64(rng.below(3)) * 0.3 }
+  })
+}
+
 test "the path is as good as the plain version's" {
-  targets = wandering(each(0..4), each(16, 24, 40), each(0.5, 3.0, 9.0))
+  expect_best_path(wandering(each(0..4), each(16, 24, 40), each(0.5, 3.0, 9.0)))
+}
+
+test "the path is as good on dark curves, where the candidates are dense" {
+  expect_best_path(dark(each(0..2), each(17, 36), each(0.0, 6.0, 100.0), each(0.0, 2.5, 5.0)))
+}
+
+test "the path is as good on generated curves" (seed: u16, black: u8, roughness: u8) {
+  expect_best_path(dark(seed, 16 + seed % 16, F64(black), F64(roughness) / 32.0))
+}
+
+fn expect_best_path(targets: [Target]) {
   path = cheapest_path(targets)
   expect level_of(path[0]) == 0 and level_of(path[15]) == targets.size - 1
 
@@ -124,4 +143,38 @@ test "the only spans that miss are those with bad readings" {
       expect registers.span_of(level) == registers.span_of(if level < 550 { 300 } else { 800 })
     }
   }
+}
+
+// A gamma curve with two readings at each level, which are `spread` codes either side of it.
+fn measured_twice(exponent: F64, brightness: F64, spread: F64) -> Curve {
+  var curve = curve_of(level => gamma(level, exponent) * brightness)
+  for edit target in curve.targets {
+    target = Target { low: target.low - spread, high: target.high + spread }
+  }
+
+  curve
+}
+
+// Each curve only just fits with this spread, and a ten-thousandth of a code more is too much. So
+// a search that overlooks a few candidates or spans refuses the first.
+fn expect_limit(exponent: F64, brightness: F64, widest: F64) {
+  (spread, has_fit) = each((widest, true), (widest + 0.0001, false))
+  curve = measured_twice(exponent, brightness, spread)
+  expect can_fit(curve.targets) == has_fit
+  expect fits_whole(curve) == has_fit
+}
+
+test "a gamma of 2.2 is only refused once the plain search finds no fit" {
+  set_time_limit(120s)
+  expect_limit(2.2, 1.0, 0.259)
+}
+
+test "a gamma of 2.6 is only refused once the plain search finds no fit" {
+  set_time_limit(120s)
+  expect_limit(2.6, 1.0, 0.1527)
+}
+
+test "a dim panel is only refused once the plain search finds no fit" {
+  set_time_limit(120s)
+  expect_limit(2.2, 0.25, 0.8097)
 }
