@@ -1,4 +1,5 @@
 // These tests run the real main on a simulated machine.
+import sim
 import server/scenarios {
   CommandResult, check_all_or_nothing, read_file, run_command, start_command,
 }
@@ -13,6 +14,17 @@ fn zigzag() -> Text {
   text
 }
 
+// Readings that are two codes apart leave each level one candidate, so the search is quicker still.
+fn tight_zigzag() -> Text {
+  var text = ""
+  for i, level in corners {
+    code = if i == 15 { 639 } else { 512 + i % 2 * 256 }
+    text.add("{level} {code - 1}\n{level} {code + 1}\n")
+  }
+
+  text
+}
+
 // No output is within a code of both readings at level 100.
 fn contradictory() -> Text { zigzag() + "100 732.5\n100 738.5\n" }
 
@@ -20,7 +32,12 @@ fn with_tool(scene: fn()) {
   scenarios.run(
     main,
     autostart: false,
-    files: [("good", zigzag()), ("bad", contradictory()), ("old.hex", "old\n")],
+    files: [
+      ("good", zigzag()),
+      ("tight", tight_zigzag()),
+      ("bad", contradictory()),
+      ("old.hex", "old\n"),
+    ],
     scene,
   )
 }
@@ -86,7 +103,20 @@ test "registers that can't be written exit with 3" with scenarios {
 
 test "whatever fails, the register file is the old one or the new one" with scenarios {
   set_time_limit(120s)  // Each fault runs a whole search.
-  with_tool(() => check_all_or_nothing("good old.hex"))
+
+  // One simulation's budget doesn't reach every fault. The first two of these share them out, and
+  // the third can follow a failing disk with a power cut.
+  left_out: sim.FaultKind = each(:error, :power_loss, :torn_power_loss)
+  with_tool(() => check_all_or_nothing("tight old.hex", except: [left_out]))
+}
+
+test "a disk that fails never gets the measurements overwritten" with scenarios {
+  command = each("tight ./tight", "- tight")
+  with_tool(() => {
+    result = simulate(only: [:error], () => run_command(command, input: tight_zigzag()))
+    expect result.exit_code is 2 | 3
+    expect read_file("tight") == tight_zigzag()
+  })
 }
 
 test "a reader that goes away doesn't change the verdict" with scenarios {
