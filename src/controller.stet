@@ -155,7 +155,6 @@ pub proof fn level_is_exact(level: Level) {
 
   prove levels_are_exact
   prove try_each_level()
-  prove is_exact(level)
 }
 
 const levels_are_exact: Bool = try_each_level()

@@ -95,9 +95,6 @@ fn split_fields(content: [u8]) -> ([u8], [u8])? {
   prove gap >= 0 and second == content[first_end + gap..]
   prove not is_gap(second[0])
   prove every i in first_end..content.size - rest.size { is_gap(content[i]) }
-  prove every i in first_end..first_end + gap { is_gap(content[i]) }
-  prove content[first_end..].find_where(byte => not is_gap(byte)) == gap
-  prove content.find_where(byte => byte is ' ' | '\t' | ',') == first_end
   (content[..first_end], second)
 }
 

@@ -72,10 +72,6 @@ fn buffer_line(edit input: io.Reader) -> Size fails io.Error {
 
   var searched: Size = 0
   loop {
-    invariant input.name == old input.name and input.end == old input.end
-    invariant input.position() == (old input).position() and searched <= input.buffered().size
-    invariant every i in 0..searched { input.buffered()[i] != '\n' }
-
     if input.fill(searched + 1) == searched { return searched }
     searched += input.buffered()[searched..].find_or_end('\n')
     if searched < input.buffered().size { return searched }

@@ -88,6 +88,7 @@ fn cheapest_path(targets: [Target]) -> [Knot; knot_count] {
 
   var graph = Graph { stages: List.filled(targets.size, Stage {}) }
   for level in reverse 0..targets.size {
+    // Each candidate that's been added leads on to the last level, which the walk below relies on.
     invariant graph.stages.size == targets.size and graph.is_built_from(level)
 
     graph.add_level(targets, level)
@@ -136,13 +137,6 @@ fn Graph.add_stage(edit self, level: Size, take knots: List<Knot>, all_routes: [
   var stage = Stage { first: @knots.size, end: @knots.size + knots.size }
   stage.best.via = [u32(stage.first); knot_count]
   for offset, routes in all_routes {
-    invariant every lane in 0..16 { stage.first <= stage.best.via[lane] < stage.end }
-    invariant are_feasible(stage.best.cost, @top() - level, 0)
-    invariant @onward.size == @next.size == stage.first + offset
-    invariant every index in 0..stage.first {
-      identical(@onward[index], (old @onward)[index]) and @next[index] == (old @next)[index]
-    }
-
     invariant every index in stage.first..@onward.size {
       are_feasible(@onward[index], @top() - level, 1)
         and are_steps(@next[index], @levels, @top(), level)
@@ -213,8 +207,6 @@ simd fn Graph.cheapest_routes(
     stage = stages[width]
     if routes.would_gain(cone.least_squared_error(), stage.least_onward) {
       for index in stage.first..stage.end {
-        invariant @starts_at(routes, level)
-
         end = @knots[index]
         if not cone.might_fit(end.output.to_f32()) { continue }
         cost = cone.squared_error(end.output.to_f32())

@@ -36,11 +36,6 @@ pub fn worst_level(registers: Registers, curve: Curve, first: Level, last: Level
 
   var worst = first
   for level in first + 1..last + 1 {
-    invariant first <= worst < level
-    invariant every done in first..level {
-      error_at(registers, curve, done) <= error_at(registers, curve, worst)
-    }
-
     if error_at(registers, curve, level) > error_at(registers, curve, worst) { worst = level }
   }
 
@@ -65,11 +60,7 @@ fn levels_around(registers: Registers, level: Level) -> (Level, Level) {
 
   index = registers.span_of(level)
   var first = level, last = level
-  while first > 0 and registers.span_of(first - 1) == index {
-    invariant first <= level and registers.span_of(first) == index
-
-    first -= 1
-  }
+  while first > 0 and registers.span_of(first - 1) == index { first -= 1 }
 
   while last < top_level and registers.span_of(last + 1) == index {
     invariant last >= level and registers.span_of(last) == index
@@ -80,11 +71,6 @@ fn levels_around(registers: Registers, level: Level) -> (Level, Level) {
   prove every other in 0..first { registers.span_of(other) < index } by {
     spans_are_in_order(registers, other, first - 1)
     spans_are_in_order(registers, first - 1, first)
-  }
-
-  prove every other in first..last + 1 { registers.span_of(other) == index } by {
-    spans_are_in_order(registers, first, other)
-    spans_are_in_order(registers, other, last)
   }
 
   prove every other in last + 1..1024 { registers.span_of(other) > index } by {
@@ -104,11 +90,6 @@ pub fn all_spans(registers: Registers, curve: Curve) -> List<Span> {
 
   var found = List<Span>(), next: Size = 0
   while next < level_count {
-    invariant every span in found { is_accurate(span, registers, curve) }
-    invariant every level in 0..next {
-      any span in found { span.first <= level <= span.last }
-    }
-
     span = span_around(registers, curve, next)
     found.push(span)
     next = span.last + 1

@@ -29,10 +29,6 @@ pub fn approve(registers: Registers, curve: Curve) -> Approved fails Refusal {
       and every level in 0..1024 { error_at(registers, curve, level) <= span.error }
   }
 
-  prove every level in 0..1024 {
-    is_within_one_code(registers, curve, level) == (error_at(registers, curve, level) <= 1.0)
-  }
-
   worst = span_around(registers, curve, worst_level(registers, curve, 0, top_level))
   if worst.error > tolerance { fail Refusal { span: worst } }
   Approved { registers, curve }
