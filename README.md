@@ -21,16 +21,26 @@ Errors near one code are normal, since a gamma of 2.2 needs most of that room. S
 It exits with 0 if the registers were written, 1 if it refused, 2 for bad input or arguments, and 3 if it couldn't write. A run takes about 0.2 s on four cores, and up to about 2 s for a very dim curve on one.
 
 ## What's proved
-The search isn't trusted. These rules are checked on every run, and it's proved that the checks enforce them, and that nothing is saved unless it has passed:
-- The knots' inputs are strictly increasing, from zero to 1023.
-- Every register is finite and non-negative.
-- All 1024 outputs, by the program's model of the controller, are within one code of the curve that it read. The distances are worked out in 64-bit floats.
+**The curve.** Every line of the file is blank, a comment or a reading, or else the file is rejected. Each measured level holds just the lowest and highest of its readings, and skipped levels lie on straight lines between them, to a billionth of a code. That assumes that the file doesn't change while it's read, and relies on the standard library to turn digits into numbers.
 
-It's also proved that the hex spells exactly the registers that were checked, that the checks never reject registers which meet the rules, and that a refusal picks a level that misses, and that level's span.
+**The controller.** Its model gives a knot's output at that knot's level, and the formula in NOTES.md at every other level. Each step there is a 32-bit operation that's then rounded to a half. That this is the same as working in half precision is only tested.
+
+**The knots.** The search never panics, and its knots always meet these rules:
+- Their inputs are strictly increasing, from zero to 1023.
+- Every register is finite and non-negative.
+
+**The verdict.** The search isn't trusted to be accurate, so all 1024 outputs are checked on every run. It's proved that the check passes just when each is within one code of the curve, and so of every reading in the file. The distances are worked out in 64-bit floats.
+
+**A refusal** names the span with the largest error, which is over one code. Its message has that span's true first and last levels, its worst level and that level's error. It exits with 1, and saves nothing. The report's spans come from the same proved code, and the list of those to measure again has every span that misses, and no other.
+
+**The save.** All that's ever saved is the exact hex of registers that passed for the curve that you named, and it only goes to the register file that you named. If the curve is a named file, or is redirected from one, the register file was first seen to be a different one. Another program could still swap them after that. Registers that pass are always sent to be saved, and a run that gets past its arguments exits with 0 just when that worked.
+
+**Panics.** The program's own code can only panic if the table formatter returns more lines than it was given rows, or the count of lines overflows.
 
 ## What's only tested
-- The model of the controller's arithmetic, against one in whole numbers and one in Python.
-- Reading the curve and filling in skipped levels.
-- That the search finds a fit if its candidates have one, against a plain search on short curves, and on full curves with a fit hidden in them.
-- The report and the refusal's wording.
-- That a crash or a failing disk leaves the old register file or the new one.
+- The half-precision arithmetic, against a model in whole numbers and one in Python. Rounding is tried at every half and every tie. Nothing can show that real hardware agrees.
+- That a valid file is accepted, and that a bad line's number is right.
+- That the search finds a fit if its candidates have one. It's compared with a plain search, which lists its own candidates, on short curves both dark and bright, and on three whole gamma curves on each side of the point where they stop fitting. It's also tried on whole curves with a fit hidden in them. That it takes the least squared error is only tested on the short ones.
+- That a curve which is piped in doesn't overwrite its file, and that no other register file is refused by mistake. A pipe's file is recognized by reading as a curve, so one that only becomes a curve on its way through the pipe isn't protected.
+- Printing the report and the refusal: the tables, the marks, the three worst spans, and rounding errors to three places.
+- That a crash, a power cut or a failing disk leaves the old register file or the new one. Each such fault is tried at each file operation.
