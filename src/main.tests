@@ -1,7 +1,7 @@
 // These tests run the real main on a simulated machine.
 import sim
 import server/scenarios {
-  CommandResult, check_all_or_nothing, read_file, run_command, start_command,
+  CommandResult, check_all_or_nothing, read_file, run_command, start_command, write_file,
 }
 
 // A curve that zigzags between 512 and 1016, with a corner at each of these levels. Only one
@@ -91,6 +91,19 @@ test "the measurements are never overwritten" with scenarios {
     expect run_command("- good", input: zigzag()) == refused
     expect run_command("- good", input: zigzag() + "1 520\n") == refused
     expect read_file("good") == zigzag()
+  })
+}
+
+test "nor are they when they only become a curve on their way to standard input" with scenarios {
+  (contents, input) = each(
+    ("level,code\n" + zigzag(), zigzag()),  // The header was stripped.
+    ("1 520\n", zigzag() + "1 520\n"),      // One level was measured again, in a file of its own.
+  )
+
+  with_tool(() => {
+    write_file("source", contents)
+    expect run_command("- source", input).exit_code == 2
+    expect read_file("source") == contents
   })
 }
 

@@ -43,6 +43,19 @@ do
   cmp hard-link line.txt
 done
 
+# That goes for a file that's changed on its way, too. Bash puts a long here-string in a file.
+{ echo level,code; cat line.txt; yes '# a comment' | head -n 20000; } > export.csv
+for command in \
+  'tail -n +2 csv | "$PROGRAM" - csv' \
+  '"$PROGRAM" <(tail -n +2 csv) csv' \
+  '{ read -r header; "$PROGRAM" - csv; } < csv' \
+  '"$PROGRAM" - csv <<< "$(tail -n +2 csv)"'
+do
+  cp export.csv csv
+  expect_exit 2 bash -c "$command"
+  cmp csv export.csv
+done
+
 # Earlier registers are still replaced, and so is a file that's known not to be the source.
 for command in '"$PROGRAM" - out.hex < c' 'cat c | "$PROGRAM" - out.hex'; do
   sed 's/0/1/' line.hex > out.hex
