@@ -2,6 +2,7 @@
 import io
 import system { Stdin }
 import ./curve { BadLine, Curve, MissingEnd, Readings }
+import ./image
 import ./meaning { is_curve_of, lines_of }
 
 pub data BadFile { line_number: Int, problem: BadLine }
@@ -82,6 +83,7 @@ fn buffer_line(edit input: io.Reader) -> Size fails io.Error {
 // read, since standard input counts as a stream from then on.
 pub fn origin(path: Path?) -> io.Stat? fails io.Error {
   claim if succeeds and path is some(named) { io.stat(named) returned result }
+  claim if succeeds and path is none { result is none }
   claim if succeeds and path is none {
     any Stdin.stat_file returned answer {
       if answer is :ok(redirected) { result == redirected }
@@ -103,6 +105,16 @@ pub fn would_overwrite(source: io.Stat?, output: Path) -> Bool fails io.Error {
     }
   }
 
+  // Unless the curve's own file is known, all that can be lost is earlier registers.
+  claim if succeeds and not result and not is_file(source) {
+    any io.stat(path) returned found {
+      path == output
+        and if found is some(existing) and existing.kind is :file and existing.size > 0 {
+          any io.read(from, _) returned contents { from == output and image.is_image(contents) }
+        }
+    }
+  }
+
   existing = io.stat(output) else return false
   if source is some(file) {
     if file.is_same_file(existing) { return true }
@@ -112,6 +124,8 @@ pub fn would_overwrite(source: io.Stat?, output: Path) -> Bool fails io.Error {
   // A pipe doesn't say which file feeds it, so any file that holds a curve might be the one.
   existing.kind is :file and is_curve(output)
 }
+
+pub fn is_file(source: io.Stat?) -> Bool { source is some(file) and file.kind is :file }
 
 fn is_curve(path: Path) -> Bool fails io.Error {
   _ = read(path) catch e {

@@ -33,3 +33,8 @@ test "input that arrives in two pieces is read whole, wherever it's cut" {
   Stdin.after(1s, contents[cut..])
   expect read(none) == read_file(contents)
 }
+
+test "whatever a file holds may have been piped in, unless it's empty" (contents: List<u8>) {
+  Fs.files["output"] = copy contents
+  expect would_overwrite(origin(none), "output") == (contents.size > 0)
+}

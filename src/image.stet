@@ -1,7 +1,10 @@
 // The register file. It has a line for each knot, such as "5C00 5210", with the bits of its input
 // and then of its output.
-import ./controller { Knot, Registers }
+import ./controller { Knot, Registers, knot_count }
 import ./verdict { Approved }
+
+const line_size = 10
+pub const size = knot_count * line_size
 
 pub fn encode(approved: Approved) -> List<u8> {
   claim holds(result, approved.registers)
@@ -35,6 +38,23 @@ fn hex_digit(nibble: u16) -> u8 {
   require nibble < 16
 
   if nibble < 10 { '0' + u8(nibble) } else { 'A' + u8(nibble - 10) }
+}
+
+// Whether a file is laid out as `encode` would write it. Measurements can look much the same, as
+// "0512 0223" does, but the last knot's input is 63FE, and that's no level.
+pub fn is_image(contents: [u8]) -> Bool {
+  if contents.size != size { return false }
+  for at, byte in contents {
+    is_expected = match at % line_size {
+      4 => byte == ' '
+      9 => byte == '\n'
+      else => byte is '0'..='9' | 'A'..='F'
+    }
+
+    if not is_expected { return false }
+  }
+
+  contents[size - line_size..].starts_with("63FE")
 }
 
 // Whether a flashing tool that reads the image gets these registers, and nothing else.
