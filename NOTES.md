@@ -29,5 +29,5 @@ SPEC.md leaves these open. Each has the answer that the program uses today.
 - Spans are numbered from 0. A level on a knot belongs to the span that starts there, and level 1023 to the last span.
 - A reading below -1 or above 1024 is bad input, since no output code is within one of it.
 - Errors are printed to three places, and a miss is never shown as less than 1.001.
-- The register file can't be the curve's file, whether that's named or redirected to standard input. A pipe doesn't say which file feeds it, so a curve that's piped in never replaces any file that reads as a curve.
+- The register file can't be the curve's file. Standard input and pipes don't say which files feed them, so a curve from either only replaces a file that's empty, or is laid out just as the tool writes registers.
 - If the report can't be printed, no registers are written. A reader that only stops early, as `head` does, changes nothing.

@@ -33,7 +33,7 @@ It exits with 0 if the registers were written, 1 if it refused, 2 for bad input 
 
 **A refusal** names the span with the largest error, which is over one code. Its message has that span's true first and last levels, its worst level and that level's error. It exits with 1, and saves nothing. The report's spans come from the same proved code, and the list of those to measure again has every span that misses, and no other.
 
-**The save.** All that's ever saved is the exact hex of registers that passed for the curve that you named, and it only goes to the register file that you named. If the curve is a named file, or is redirected from one, the register file was first seen to be a different one. Another program could still swap them after that. Registers that pass are always sent to be saved, and a run that gets past its arguments exits with 0 just when that worked.
+**The save.** All that's ever saved is the exact hex of registers that passed for the curve that you named, and it only goes to the register file that you named. If the curve is a named file, the register file was first seen to be a different one. If it comes from standard input or a pipe, any file that it replaces was first seen to be empty or to hold registers. Another program could still swap files after that. Registers that pass are always sent to be saved, and a run that gets past its arguments exits with 0 just when that worked.
 
 **Panics.** The program's own code can only panic if the table formatter returns more lines than it was given rows, or the count of lines overflows.
 
@@ -41,6 +41,6 @@ It exits with 0 if the registers were written, 1 if it refused, 2 for bad input 
 - The half-precision arithmetic, against a model in whole numbers and one in Python. Rounding is tried at every half and every tie. Nothing can show that real hardware agrees.
 - That a valid file is accepted, and that a bad line's number is right.
 - That the search finds a fit if its candidates have one. It's compared with a plain search, which lists its own candidates, on short curves both dark and bright, and on three whole gamma curves on each side of the point where they stop fitting. It's also tried on whole curves with a fit hidden in them. That it takes the least squared error is only tested on the short ones.
-- That a curve which is piped in doesn't overwrite its file, and that no other register file is refused by mistake. A pipe's file is recognized by reading as a curve, so one that only becomes a curve on its way through the pipe isn't protected.
+- Telling a file that holds registers from one that doesn't, and that no register file is refused by mistake.
 - Printing the report and the refusal: the tables, the marks, the three worst spans, and rounding errors to three places.
 - That a crash, a power cut or a failing disk leaves the old register file or the new one. Each such fault is tried at each file operation.

@@ -1,7 +1,7 @@
 // The file of measurements: reading it, and telling it from the file that's about to be written.
 import io
-import system { Stdin }
-import ./curve { BadLine, Curve, MissingEnd, Readings }
+import system
+import ./curve { BadLine, Curve, Readings }
 import ./image
 import ./meaning { is_curve_of, lines_of }
 
@@ -79,20 +79,17 @@ fn buffer_line(edit input: io.Reader) -> Size fails io.Error {
   }
 }
 
-// Returns the file that `read` would read, or none if standard input is a stream. Ask before you
-// read, since standard input counts as a stream from then on.
+// Returns what the path leads to. Standard input has no origin even if it's a file, since that may
+// be a shell's copy of the curve, as it is for a here-document.
 pub fn origin(path: Path?) -> io.Stat? fails io.Error {
   claim if succeeds and path is some(named) { io.stat(named) returned result }
   claim if succeeds and path is none { result is none }
-  claim if succeeds and path is none {
-    any Stdin.stat_file returned answer {
-      if answer is :ok(redirected) { result == redirected }
-    }
-  }
 
-  if path is some(named) { return io.stat(named) }
-  if Stdin.stat_file() is :ok(redirected) { redirected } else { none }
+  io.stat(try path)
 }
+
+// Whether the curve's own file is known. A pipe doesn't say which files feed it.
+pub fn is_file(source: io.Stat?) -> Bool { source is some(file) and file.kind is :file }
 
 // Whether a save to `output` could destroy the curve that came from `source`.
 pub fn would_overwrite(source: io.Stat?, output: Path) -> Bool fails io.Error {
@@ -121,19 +118,7 @@ pub fn would_overwrite(source: io.Stat?, output: Path) -> Bool fails io.Error {
     if file.kind is :file { return false }
   }
 
-  // A pipe doesn't say which file feeds it, so any file that holds a curve might be the one.
-  existing.kind is :file and is_curve(output)
-}
-
-pub fn is_file(source: io.Stat?) -> Bool { source is some(file) and file.kind is :file }
-
-fn is_curve(path: Path) -> Bool fails io.Error {
-  _ = read(path) catch e {
-    match e {
-      BadFile(_) | MissingEnd(_) => return false
-      io.Error(error) => fail error
-    }
-  }
-
-  true
+  // The curve may have been changed on its way here, so its file could hold almost anything.
+  if existing.kind is not :file or existing.size == 0 { return false }
+  existing.size != image.size or not image.is_image(io.read(output))
 }

@@ -74,6 +74,12 @@ fn would_overwrite_curve(origin: io.Stat?, output: cli.File) -> Bool fails Failu
   }
 }
 
+fn overwrite_message(origin: io.Stat?) -> Text {
+  if curve_file.is_file(origin) { return "the registers would overwrite the curve" }
+  rule = "when it's piped or redirected, only earlier registers are replaced"
+  "the registers might overwrite the curve: {rule}"
+}
+
 // A reader that stops early, as `head` does, doesn't change the verdict.
 fn print_report(registers: Registers, curve: Curve) fails Failure {
   has_styles = terminal.palette(:output) != :plain
@@ -96,7 +102,7 @@ fn run(options: Options) fails Failure {
 
   (origin, curve) = read_curve(options.curve)
   if would_overwrite_curve(origin, options.registers) {
-    fail Failure { exit: :bad_input, message: "the registers would overwrite the curve" }
+    fail Failure { exit: :bad_input, message: overwrite_message(origin) }
   }
 
   registers = search.propose(curve)

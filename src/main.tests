@@ -55,8 +55,12 @@ test "a curve that fits is written, from a file or from standard input" with sce
     expect hex.lines().size == 16
     expect hex.starts_with("0000 6000\n5400 63F0\n5800 6000\n") and hex.ends_with("63FE 63F0\n")
 
-    expect run_command("- old.hex", input: zigzag()).exit_code == 0
+    expect run_command("good old.hex").exit_code == 0
     expect read_file("old.hex") == hex
+
+    write_file("earlier.hex", each("", hex.replace("6000", "5FFF")))
+    expect run_command("- earlier.hex", input: zigzag()).exit_code == 0
+    expect read_file("earlier.hex") == hex
   })
 }
 
@@ -86,8 +90,10 @@ test "bad input exits with 2" with scenarios {
 
 test "the measurements are never overwritten" with scenarios {
   with_tool(() => {
-    refused = failure(2, "the registers would overwrite the curve")
-    expect run_command("good ./good") == refused
+    expect run_command("good ./good") == failure(2, "the registers would overwrite the curve")
+
+    rule = "when it's piped or redirected, only earlier registers are replaced"
+    refused = failure(2, "the registers might overwrite the curve: {rule}")
     expect run_command("- good", input: zigzag()) == refused
     expect run_command("- good", input: zigzag() + "1 520\n") == refused
     expect read_file("good") == zigzag()

@@ -26,22 +26,22 @@ expect_text line.hex '63FE 63FE'
 cp line.txt c
 ln c hard-link
 ln -s c soft-link
-for command in \
-  '"$PROGRAM" - c < c' \
-  '"$PROGRAM" - c <> c' \
-  '"$PROGRAM" - hard-link < c' \
-  '"$PROGRAM" - soft-link < c' \
-  '"$PROGRAM" - /dev/stdin < c' \
-  '"$PROGRAM" /dev/stdin c < c' \
-  '"$PROGRAM" soft-link hard-link' \
-  'cat c | "$PROGRAM" - c' \
-  'cat c | "$PROGRAM" /dev/stdin c'
-do
-  expect_exit 2 sh -c "$command"
-  expect_text err 'the registers would overwrite the curve'
+expect_kept() {
+  expect_exit 2 sh -c "$2"
+  expect_text err "the registers $1 overwrite the curve"
   cmp c line.txt
   cmp hard-link line.txt
-done
+}
+
+expect_kept would '"$PROGRAM" soft-link hard-link'
+expect_kept would '"$PROGRAM" /dev/stdin c < c'
+expect_kept might '"$PROGRAM" - c < c'
+expect_kept might '"$PROGRAM" - c <> c'
+expect_kept might '"$PROGRAM" - hard-link < c'
+expect_kept might '"$PROGRAM" - soft-link < c'
+expect_kept might '"$PROGRAM" - /dev/stdin < c'
+expect_kept might 'cat c | "$PROGRAM" - c'
+expect_kept might 'cat c | "$PROGRAM" /dev/stdin c'
 
 # That goes for a file that's changed on its way, too. Bash puts a long here-string in a file.
 { echo level,code; cat line.txt; yes '# a comment' | head -n 20000; } > export.csv
@@ -63,7 +63,7 @@ for command in '"$PROGRAM" - out.hex < c' 'cat c | "$PROGRAM" - out.hex'; do
   cmp out.hex line.hex
 done
 
-expect_exit 0 "$PROGRAM" - c < line.txt
+expect_exit 0 "$PROGRAM" line.txt c
 cmp c line.hex
 
 expect_exit 2 "$PROGRAM" missing out.hex
