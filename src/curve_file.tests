@@ -38,3 +38,10 @@ test "whatever a file holds may have been piped in, unless it's empty" (contents
   Fs.files["output"] = copy contents
   expect would_overwrite(origin(none), "output") == (contents.size > 0)
 }
+
+test "a comment doesn't swallow readings whose lines end in a bare CR" {
+  expect read_file("0 0\n1023 1023\n# measured again\r512 900\r513 901\r") fails BadFile {
+    line_number: 3,
+    ..,
+  }
+}
