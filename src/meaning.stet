@@ -75,10 +75,16 @@ pub spec fn fields_of(content: [u8]) -> ([u8], [u8])? {
 
 pub spec fn is_gap(byte: u8) -> Bool { byte.is_space() or byte == ',' }
 
-// Whether the line is blank, a comment, or a measurement that's in range.
+// Whether it's just one line, and is blank, a comment, or a measurement that's in range.
 pub spec fn is_understood(line: [u8]) -> Bool {
-  content_of(line).size == 0
-    or (measurement_on(line) is some(m) and 0 <= m.level <= 1023 and -1.0 <= m.code <= 1024.0)
+  is_one_line(line)
+    and (content_of(line).size == 0
+      or (measurement_on(line) is some(m) and 0 <= m.level <= 1023 and -1.0 <= m.code <= 1024.0))
+}
+
+// Some programs end a line with a bare CR, so text on both sides of one is really two lines.
+spec fn is_one_line(line: [u8]) -> Bool {
+  every byte in line.trim() { byte != '\r' }
 }
 
 // Returns the lowest and highest readings that the lines have for a level.
