@@ -27,6 +27,7 @@ SPEC.md leaves these open. Each has the answer that the program uses today.
 - When every level passes, the three spans with the largest errors are highlighted. Otherwise it's every span that misses. On a terminal they're in reverse video too.
 - The curve is taken as it's measured. It needn't rise, and a stray reading is followed if there are knots to spare.
 - Spans are numbered from 0. A level on a knot belongs to the span that starts there, and level 1023 to the last span.
+- Lines end in LF or CR LF. A bare CR in the middle of a line is bad input, even in a comment, since readings may follow it.
 - A reading below -1 or above 1024 is bad input, since no output code is within one of it.
 - Errors are printed to three places, and a miss is never shown as less than 1.001.
 - The register file can't be the curve's file. Standard input and pipes don't say which files feed them, so a curve from either only replaces a file that's empty, or is laid out just as the tool writes registers.

@@ -30,6 +30,7 @@ pub table BadLine | message: Str {
   fields          | "expected a level and a reading, such as \"512 223.1\""
   level           | "the level has to be a whole number from 0 to 1023"
   reading         | "the reading has to be a number of codes, from -1 to 1024"
+  ending          | "lines have to end in LF or CR LF, and not in a bare CR"
 }
 
 // A curve needs a reading at each end, since guessing beyond the readings would check nothing.
@@ -71,6 +72,8 @@ fn parse_line(line: [u8]) -> (Level, Reading)? fails BadLine {
   claim if succeeds and result is some((level, reading)) {
     measurement_on(line) is some(said) and said.level == level and identical(said.code, reading)
   }
+
+  if line.trim().find('\r') is not none { fail BadLine.ending }
 
   content = line.cut('#').0.trim()
   if content.is_empty() { return none }

@@ -9,7 +9,7 @@ fn read_file(contents: [u8]) -> Curve {
 }
 
 test "a byte-order mark, CR LF and a missing last line feed change nothing" {
-  (mark, ending) = (each("", "\u{feff}"), each("\n", "\r\n"))
+  (mark, ending) = (each("", "\u{feff}"), each("\n", "\r\n", " # a note\r\n"))
   curve = read_file("{mark}0 1{ending}5 2{ending}1023 3{each("", ending)}")
   expect curve.targets[0].low == 1.0 and curve.targets[5].low == 2.0
   expect curve.targets[1023].low == 3.0
@@ -40,8 +40,6 @@ test "whatever a file holds may have been piped in, unless it's empty" (contents
 }
 
 test "a comment doesn't swallow readings whose lines end in a bare CR" {
-  expect read_file("0 0\n1023 1023\n# measured again\r512 900\r513 901\r") fails BadFile {
-    line_number: 3,
-    ..,
-  }
+  contents = "0 0\n1023 1023\n# measured again\r512 900\r513 901\r"
+  expect read_file(contents) fails BadFile { line_number: 3, problem: BadLine.ending }
 }
