@@ -29,11 +29,11 @@ It exits with 0 if the registers were written, 1 if it refused, 2 for bad input 
 - Their inputs are strictly increasing, from zero to 1023.
 - Every register is finite and non-negative.
 
-**The verdict.** The search isn't trusted to be accurate, so all 1024 outputs are checked on every run. It's proved that the check passes just when each is within one code of the curve, and so of every reading in the file. The distances are worked out in 64-bit floats.
+**The verdict.** The search isn't trusted to be accurate, so all 1024 outputs are checked on every run. It's proved that the check passes just when each is within one code of the curve, and so of every reading in the file. The distances are worked out in 64-bit floats. The report is made from the same knots and curve as the verdict, and once it's printed there's always a verdict.
 
-**A refusal** names the span with the largest error, which is over one code. Its message has that span's true first and last levels, its worst level and that level's error. It exits with 1, and saves nothing. The report's spans come from the same proved code, and the list of those to measure again has every span that misses, and no other.
+**A refusal** names the span with the largest error, which is over one code. Its message has that span's true first and last levels, its worst level and that level's error. It saves nothing, and exits with 1, which no other run that gets past its arguments does. The report's spans come from the same proved code, and the list of those to measure again has every span that misses, and no other.
 
-**The save.** All that's ever saved is the exact hex of registers that passed for the curve that you named, and it only goes to the register file that you named. If the curve is a named file, the register file was first seen to be a different one. If it comes from standard input or a pipe, any file that it replaces was first seen to be empty or to hold registers. Another program could still swap files after that. Registers that pass are always sent to be saved, and a run that gets past its arguments exits with 0 just when that worked.
+**The save.** All that's ever saved is the exact hex of registers that passed for the curve that you named, and it only goes to the register file that you named. If the curve is a named file, the register file was first seen to be a different one. If it comes from standard input or a pipe, any file that it replaces was first seen to be empty or to hold registers. Another program could still swap files after that. Registers that get a passing verdict are always sent to be saved, and a run that gets past its arguments exits with 0 just when that worked.
 
 **Panics.** The program's own code can only panic if the table formatter returns more lines than it was given rows, or the count of lines overflows.
 
@@ -42,5 +42,5 @@ It exits with 0 if the registers were written, 1 if it refused, 2 for bad input 
 - That a valid file is accepted, and that a bad line's number is right.
 - That the search finds a fit if its candidates have one. It's compared with a plain search, which lists its own candidates, on short curves both dark and bright, and on three whole gamma curves on each side of the point where they stop fitting. It's also tried on whole curves with a fit hidden in them. That it takes the least squared error is only tested on the short ones.
 - Telling a file that holds registers from one that doesn't, and that no register file is refused by mistake.
-- Printing the report and the refusal: the tables, the marks, the three worst spans, and rounding errors to three places.
+- Printing the report and the refusal: the tables, the marks, the three worst spans, and rounding errors to three places. So is that nothing is saved if the report can't be printed.
 - That a crash, a power cut or a failing disk leaves the old register file or the new one. Each such fault is tried at each file operation.

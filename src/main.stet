@@ -36,6 +36,29 @@ claim before io.save(path, _, _) {
   }
 }
 
+// A refusal is about the curve that was named, just as an approval is.
+claim before verdict.approve(_, curve) {
+  any cli.read<Options>(_, _, _, _, _) returned options {
+    any curve_file.read(source) returned measured {
+      source == options.curve.path() and identical(curve, measured)
+    }
+  }
+}
+
+// The knots that are judged are the search's, for that curve.
+claim before verdict.approve(registers, curve) {
+  any search.propose(fitted) returned proposed {
+    identical(fitted, curve) and identical(proposed, registers)
+  }
+}
+
+// The report that was sent to be printed is of those same knots and that curve.
+claim before verdict.approve(registers, curve) {
+  any report.text(shown, against, _) returned text {
+    identical(shown, registers) and identical(against, curve) and io.write_stdout(text.bytes) called
+  }
+}
+
 claim never uses files except [files.read, io.save]
 
 // Fits sixteen half-precision gamma knots to a measured curve, and writes them as hex.
@@ -119,8 +142,10 @@ fn run(options: Options) fails Failure {
 
 fn main() -> u8 {
   claim cli.read called
+  claim after io.write_stdout(_) returned _ { verdict.approve called }
   claim after verdict.approve(_, _) returned _ { io.save called }
   claim if verdict.approve failed _ { result == 1 and io.save never called }
+  claim if cli.read returned _ { (result == 1) == (verdict.approve failed _) }
   claim if cli.read returned _ { (result == 0) == (io.save returned _) }
 
   options = cli.read<Options>("gamma-knots") catch e { return cli.report(e) }

@@ -69,5 +69,12 @@ cmp c line.hex
 expect_exit 2 "$PROGRAM" missing out.hex
 expect_text err 'no such file or folder'
 
+# Registers aren't written without their report.
+if [ -w /dev/full ]; then
+  expect_exit 3 sh -c '"$PROGRAM" line.txt unseen.hex > /dev/full'
+  expect_text err "can't print the report"
+  test ! -e unseen.hex
+fi
+
 expect_exit 0 "$PROGRAM" --help
 expect_text out usage
