@@ -38,7 +38,7 @@ It exits with 0 if the registers were written, 1 if it refused, 2 for bad input 
 **Panics.** The program's own code can only panic if the table formatter returns more lines than it was given rows, or the count of lines overflows.
 
 ## What's only tested
-- The half-precision arithmetic, against a model in whole numbers and one in Python. Rounding is tried at every half and every tie. Nothing can show that real hardware agrees.
+- The half-precision arithmetic, against a model in whole numbers and one in Python. Rounding is tried at every half and every tie, and each operation on every two halves from 0 to 1023. Nothing can show that real hardware agrees.
 - That a valid file is accepted, and that a bad line's number is right.
 - That the search finds a fit if its candidates have one. It's compared with a plain search, which lists its own candidates, on short curves both dark and bright, and on three whole gamma curves on each side of the point where they stop fitting. It's also tried on whole curves with a fit hidden in them. That it takes the least squared error is only tested on the short ones.
 - Telling a file that holds registers from one that doesn't, and that no register file is refused by mistake.
