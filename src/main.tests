@@ -64,6 +64,24 @@ test "a curve that fits is written, from a file or from standard input" with sce
   })
 }
 
+const panel: [u8] = embed "../examples/panel.txt"
+
+test "the example in README.md gives what it shows" with scenarios {
+  with_tool(() => {
+    write_file("panel.txt", panel)
+    written = run_command("panel.txt panel.hex")
+    expect written.exit_code == 0
+    expect (read_file("panel.hex") else "").lines()[1] == "54C0 40C0"
+    expect written.stdout.ends_with("""
+      Every level is within one code. The worst spans are:
+        span 1 (levels 76-157) is off by 0.993 at level 76
+        span 5 (levels 382-453) is off by 0.938 at level 382
+        span 0 (levels 0-75) is off by 0.936 at level 75
+
+      """)
+  })
+}
+
 test "a refusal names the span, and writes nothing" with scenarios {
   with_tool(() => {
     refused = run_command("bad old.hex")
