@@ -4,11 +4,14 @@
 SPEC.md leaves these open. Each has the answer that the program uses today.
 
 1. **What is the controller's exact arithmetic?** We take `y0 + ((x - x0) / (x1 - x0)) * (y1 - y0)`, with each of the six operations rounded to half precision, ties to even, and nothing fused. A level that equals a knot's input gives that knot's output. Another order of operations can change a level by half a code or more, so confirm this before flashing real hardware.
-2. **Is the result rounded again, to a whole code?** We assume not: the half-precision value is what has to be within one code.
+2. **Is the result rounded again, to a whole code?** We assume not: the half-precision value is what has to be within one code. If it is rounded, 27 levels of examples/panel.txt would be over one code, by up to 0.37.
 3. **What units do the registers hold?** Codes, so the top level is 1023 (`63FE`) and not 1.0.
 4. **What does the colorimeter write?** We take lines of a level and a reading, with the reading already scaled to codes, and not in cd/m².
 5. **What is "each code's largest error"?** A level may be measured several times, and its error is the distance to the furthest of its readings. Each span's largest error is printed too.
 6. **What does the flashing tool read?** We write sixteen lines, each with a knot's input and output as four hex digits.
+7. **Should a curve that no real panel has be refused?** We fit whatever is given. So a file whose last line was cut from `1023 1023` to `1023 10` gets registers that make white nearly black, and readings from 0 to 1 get a black screen. The alternative is to refuse a curve that falls by more than some limit, or whose white is too dim.
+8. **Should a refusal point to the stray reading?** We name spans that miss, and the stray reading is nearly always in one. But take a gamma of 2.4 that's measured at every 64th level, and is 50 too high at level 192: only levels 101-190 are named. The alternative is to list readings that stand out from their neighbors too, which needs a limit.
+9. **May a named curve's registers replace any other file?** We let them, even if it holds another panel's measurements, or the original that the curve was copied from. The alternative is the rule for a piped curve, which only replaces earlier registers.
 
 ## Rules that must always hold
 1. The knots' inputs, as the registers hold them, are strictly increasing, so no span is empty or reversed.
@@ -24,7 +27,7 @@ SPEC.md leaves these open. Each has the answer that the program uses today.
 - The tool chooses inputs that are whole levels. It chooses outputs from 0 to 1023 that are multiples of an eighth of a code, or the half that's nearest the curve. A refusal means that no such knots fit, though finer ones might.
 - Of the knots that fit, it takes those with the least estimated squared error, which may not be those with the smallest worst error.
 - If none fit, the report is for the knots whose missing spans are narrowest, by the sum of their squared widths. The refusal names the span with the largest error.
-- When every level passes, the three spans with the largest errors are highlighted. Otherwise it's every span that misses. On a terminal they're in reverse video too.
+- When every level passes, the three spans with the largest errors are highlighted, but never one that's exact. Otherwise it's every span that misses. On a terminal they're in reverse video too.
 - The curve is taken as it's measured. It needn't rise, and a stray reading is followed if there are knots to spare.
 - Spans are numbered from 0. A level on a knot belongs to the span that starts there, and level 1023 to the last span.
 - Lines end in LF or CR LF. A bare CR in the middle of a line is bad input, even in a comment, since readings may follow it.

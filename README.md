@@ -16,9 +16,9 @@ Fits a measured gamma curve to a display controller's sixteen half-precision kno
       span 5 (levels 382-453) is off by 0.938 at level 382
       span 0 (levels 0-75) is off by 0.936 at level 75
 
-Errors near one code are normal, since a gamma of 2.2 needs most of that room. Some curves bend too much for sixteen knots however well they're measured, as a gamma of 1/2.2 does near black. The tool can't tell a stray reading from a real bump, and follows it if it has knots to spare.
+Errors near one code are normal, since a gamma of 2.2 needs most of that room. Some curves bend too much for sixteen knots however well they're measured, as a gamma of 1/2.2 does near black. The tool can't tell a stray reading from a real bump, and follows it if it has knots to spare. Following one can also leave too few knots for good readings elsewhere, so if a span measures the same again, look for a stray reading outside it.
 
-It exits with 0 if the registers were written, 1 if it refused, 2 for bad input or arguments, and 3 if it couldn't write. A run takes about 0.2 s on four cores, and up to about 2 s for a very dim curve on one.
+It exits with 0 if the registers were written, 1 if it refused, 2 for bad input or arguments, and 3 if it couldn't write. A run usually takes about 0.2 s on four cores. The slowest that we've found is a dim, straight curve with a jump near its top level, which takes about 4 s on four cores and 15 s on one.
 
 ## What's proved
 **The curve.** Every line of the file is blank, a comment or a reading, or else the file is rejected. Each measured level holds just the lowest and highest of its readings, and skipped levels lie on straight lines between them, to a billionth of a code. That assumes that the file doesn't change while it's read, and relies on the standard library to turn digits into numbers.

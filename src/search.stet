@@ -2,7 +2,7 @@
 //
 // A span that stays within the tolerance costs its squared error. One that misses costs far more,
 // and more again the wider it is. So the path fits the curve if any path does, and otherwise the
-// spans that miss close in on the readings that are in the way.
+// spans that miss close in on the readings that are in the way, or now and then on good ones.
 part search_facts
 
 import parallel
