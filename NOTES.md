@@ -3,12 +3,6 @@
 ## Open questions
 SPEC.md leaves these open. Each has the answer that the program uses today.
 
-1. **What is the controller's exact arithmetic?** We take `y0 + ((x - x0) / (x1 - x0)) * (y1 - y0)`, with each of the six operations rounded to half precision, ties to even, and nothing fused. A level that equals a knot's input gives that knot's output. Another order of operations can change a level by half a code or more, so confirm this before flashing real hardware.
-2. **Is the result rounded again, to a whole code?** We assume not: the half-precision value is what has to be within one code. If it is rounded, 27 levels of examples/panel.txt would be over one code, by up to 0.37.
-3. **What units do the registers hold?** Codes, so the top level is 1023 (`63FE`) and not 1.0.
-4. **What does the colorimeter write?** We take lines of a level and a reading, with the reading already scaled to codes, and not in cd/m².
-5. **What is "each code's largest error"?** A level may be measured several times, and its error is the distance to the furthest of its readings. Each span's largest error is printed too.
-6. **What does the flashing tool read?** We write sixteen lines, each with a knot's input and output as four hex digits.
 7. **Should a curve that no real panel has be refused?** We fit whatever is given. So a file whose last line was cut from `1023 1023` to `1023 10` gets registers that make white nearly black, and readings from 0 to 1 get a black screen. The alternative is to refuse a curve that falls by more than some limit, or whose white is too dim.
 8. **Should a refusal point to the stray reading?** We name spans that miss, and the stray reading is nearly always in one. But take a gamma of 2.4 that's measured at every 64th level, and is 50 too high at level 192: only levels 101-190 are named. The alternative is to list readings that stand out from their neighbors too, which needs a limit.
 9. **May a named curve's registers replace any other file?** We let them, even if it holds another panel's measurements, or the original that the curve was copied from. The alternative is the rule for a piped curve, which only replaces earlier registers.
@@ -24,6 +18,10 @@ SPEC.md leaves these open. Each has the answer that the program uses today.
 8. The registers never overwrite the measurements that they were fitted to.
 
 ## Other rules
+- The controller computes `y0 + ((x - x0) / (x1 - x0)) * (y1 - y0)`, with each of the six operations rounded to half precision, ties to even, and nothing fused. A level that equals a knot's input gives that knot's output.
+- The controller doesn't round its result to a whole code, so the half-precision value is what has to be within one code.
+- The registers hold codes, so the top level is 1023 (`63FE`) and not 1.0. The flashing tool reads sixteen lines, each with a knot's input and output as four hex digits.
+- A level may be measured several times, and its error is the distance to the furthest of its readings.
 - The tool chooses inputs that are whole levels. It chooses outputs from 0 to 1023 that are multiples of an eighth of a code, or the half that's nearest the curve. A refusal means that no such knots fit, though finer ones might.
 - Of the knots that fit, it takes those with the least estimated squared error, which may not be those with the smallest worst error.
 - If none fit, the report is for the knots whose missing spans are narrowest, by the sum of their squared widths. The refusal names the span with the largest error.

@@ -7,7 +7,7 @@ Fits a measured gamma curve to a display controller's sixteen half-precision kno
 
 **The curve** (or `-` for standard input) has a level from 0 to 1023 and its reading on each line, as `512 223.1` or `512,223.1`. Readings are in output codes, so scale them to make white 1023. `#` starts a comment. Levels 0 and 1023 have to be there, and levels that you skip are taken to lie on straight lines between their neighbors. If a level has several readings, the output has to be within one code of each, so delete a bad reading when you measure again.
 
-**The register file** has a line for each knot, with its input and then its output: `54C0 40C0` is level 76 and code 2.375. NOTES.md has the arithmetic that we assume of the controller. Confirm it before you flash.
+**The register file** has a line for each knot, with its input and then its output: `54C0 40C0` is level 76 and code 2.375. NOTES.md has the controller's arithmetic.
 
 **The report** has each level's error, and then each span's largest. Rows in the worst spans are marked `*`, and those that are over one code `* MISS`. It ends like this:
 
