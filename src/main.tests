@@ -131,6 +131,38 @@ test "nor are they when they only become a curve on their way to standard input"
   })
 }
 
+// A gamma of 2.4 that's read at every 64th level, and is 50 too high at level 192.
+const stray_gamma = """
+  0 0.0
+  64 1.32
+  128 6.97
+  192 68.45
+  256 36.81
+  320 62.88
+  384 97.4
+  448 141.01
+  512 194.28
+  576 257.74
+  640 331.9
+  704 417.2
+  768 514.09
+  832 622.97
+  896 744.24
+  960 878.26
+  1023 1023.0
+
+  """
+
+test "another panel's measurements aren't replaced" with scenarios {
+  with_tool(() => {
+    write_file("a.txt", "0 0\n1023 1023\n")
+    write_file("b.txt", stray_gamma)
+    expect run_command("a.txt b.txt")
+      == failure(2, "b.txt isn't a register file, so it won't be replaced")
+    expect read_file("b.txt") == stray_gamma
+  })
+}
+
 test "registers that can't be written exit with 3" with scenarios {
   with_tool(() => {
     expect CommandResult { ..run_command("good nowhere/new.hex"), stdout: "" }
