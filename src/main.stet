@@ -36,6 +36,16 @@ claim before io.save(path, _, _) {
   }
 }
 
+// However the curve was given, all that a save can destroy is earlier registers.
+claim before io.save(path, _, _) {
+  any io.stat(seen) returned found {
+    seen == path
+      and if found is some(existing) and existing.kind is :file and existing.size > 0 {
+        any io.read(from, _) returned contents { from == path and image.is_image(contents) }
+      }
+  }
+}
+
 // A refusal is about the curve that was named, just as an approval is.
 claim before verdict.approve(_, curve) {
   any cli.read<Options>(_, _, _, _, _) returned options {
