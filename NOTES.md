@@ -5,7 +5,6 @@ SPEC.md leaves these open. Each has the answer that the program uses today.
 
 7. **Should a curve that no real panel has be refused?** We fit whatever is given. So a file whose last line was cut from `1023 1023` to `1023 10` gets registers that make white nearly black, and readings from 0 to 1 get a black screen. The alternative is to refuse a curve that falls by more than some limit, or whose white is too dim.
 8. **Should a refusal point to the stray reading?** We name spans that miss, and the stray reading is nearly always in one. But take a gamma of 2.4 that's measured at every 64th level, and is 50 too high at level 192: only levels 101-190 are named. The alternative is to list readings that stand out from their neighbors too, which needs a limit.
-9. **May a named curve's registers replace any other file?** We let them, even if it holds another panel's measurements, or the original that the curve was copied from. The alternative is the rule for a piped curve, which only replaces earlier registers.
 
 ## Rules that must always hold
 1. The knots' inputs, as the registers hold them, are strictly increasing, so no span is empty or reversed.
@@ -16,6 +15,7 @@ SPEC.md leaves these open. Each has the answer that the program uses today.
 6. The hex that I flash is exactly the registers that were checked.
 7. I'm not sent back to measure again when the knots that the tool can choose from would fit.
 8. The registers never overwrite the measurements that they were fitted to.
+9. A run never replaces a file that holds anything but registers.
 
 ## Other rules
 - The controller computes `y0 + ((x - x0) / (x1 - x0)) * (y1 - y0)`, with each of the six operations rounded to half precision, ties to even, and nothing fused. A level that equals a knot's input gives that knot's output.
@@ -31,5 +31,6 @@ SPEC.md leaves these open. Each has the answer that the program uses today.
 - Lines end in LF or CR LF. A bare CR in the middle of a line is bad input, even in a comment, since readings may follow it.
 - A reading below -1 or above 1024 is bad input, since no output code is within one of it.
 - Errors are printed to three places, and a miss is never shown as less than 1.001.
-- The register file can't be the curve's file. Standard input and pipes don't say which files feed them, so a curve from either only replaces a file that's empty, or is laid out just as the tool writes registers.
+- A file holds registers if it's laid out just as the tool writes them: sixteen lines of upper-case hex that end in LF, the last of which starts with `63FE`. If it can't be read to find out, the run exits with 3.
+- The curve's own file is only known if the curve is named. Then the message is that the registers would overwrite the curve, even for a pipe or a device that's named twice.
 - If the report can't be printed, no registers are written. A reader that only stops early, as `head` does, changes nothing.

@@ -7,7 +7,7 @@ Fits a measured gamma curve to a display controller's sixteen half-precision kno
 
 **The curve** (or `-` for standard input) has a level from 0 to 1023 and its reading on each line, as `512 223.1` or `512,223.1`. Readings are in output codes, so scale them to make white 1023. `#` starts a comment. Levels 0 and 1023 have to be there, and levels that you skip are taken to lie on straight lines between their neighbors. If a level has several readings, the output has to be within one code of each, so delete a bad reading when you measure again.
 
-**The register file** has a line for each knot, with its input and then its output: `54C0 40C0` is level 76 and code 2.375. NOTES.md has the controller's arithmetic.
+**The register file** has a line for each knot, with its input and then its output: `54C0 40C0` is level 76 and code 2.375. NOTES.md has the controller's arithmetic. An existing file is only replaced if it's empty, or is laid out just as the tool writes registers.
 
 **The report** has each level's error, and then each span's largest. Rows in the worst spans are marked `*`, and those that are over one code `* MISS`. It ends like this:
 
@@ -33,7 +33,7 @@ It exits with 0 if the registers were written, 1 if it refused, 2 for bad input 
 
 **A refusal** names the span with the largest error, which is over one code. Its message has that span's true first and last levels, its worst level and that level's error. It saves nothing, and exits with 1, which no other run that gets past its arguments does. The report's spans come from the same proved code, and the list of those to measure again has every span that misses, and no other.
 
-**The save.** All that's ever saved is the exact hex of registers that passed for the curve that you named, and it only goes to the register file that you named. If the curve is a named file, the register file was first seen to be a different one. If it comes from standard input or a pipe, any file that it replaces was first seen to be empty or to hold registers. Another program could still swap files after that. Registers that get a passing verdict are always sent to be saved, and a run that gets past its arguments exits with 0 just when that worked.
+**The save.** All that's ever saved is the exact hex of registers that passed for the curve that you named, and it only goes to the register file that you named. If the curve is a named file, the register file was first seen to be a different one. However the curve is given, any file that it replaces was first seen to be empty or to hold registers. Another program could still swap files after that. Registers that get a passing verdict are always sent to be saved, and a run that gets past its arguments exits with 0 just when that worked.
 
 **Panics.** The program's own code can only panic if the table formatter returns more lines than it was given rows, or the count of lines overflows.
 

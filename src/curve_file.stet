@@ -2,7 +2,6 @@
 import io
 import system
 import ./curve { BadLine, Curve, Readings }
-import ./image
 import ./meaning { is_curve_of, lines_of }
 
 pub data BadFile { line_number: Int, problem: BadLine }
@@ -88,10 +87,7 @@ pub fn origin(path: Path?) -> io.Stat? fails io.Error {
   io.stat(try path)
 }
 
-// Whether the curve's own file is known. A pipe doesn't say which files feed it.
-pub fn is_file(source: io.Stat?) -> Bool { source is some(file) and file.kind is :file }
-
-// Whether a save to `output` could destroy the curve that came from `source`.
+// Whether `output` is known to be the file that the curve came from, which is `source`.
 pub fn would_overwrite(source: io.Stat?, output: Path) -> Bool fails io.Error {
   claim if succeeds and not result {
     any io.stat(path) returned found {
@@ -102,23 +98,6 @@ pub fn would_overwrite(source: io.Stat?, output: Path) -> Bool fails io.Error {
     }
   }
 
-  // Unless the curve's own file is known, all that can be lost is earlier registers.
-  claim if succeeds and not result and not is_file(source) {
-    any io.stat(path) returned found {
-      path == output
-        and if found is some(existing) and existing.kind is :file and existing.size > 0 {
-          any io.read(from, _) returned contents { from == output and image.is_image(contents) }
-        }
-    }
-  }
-
   existing = io.stat(output) else return false
-  if source is some(file) {
-    if file.is_same_file(existing) { return true }
-    if file.kind is :file { return false }
-  }
-
-  // The curve may have been changed on its way here, so its file could hold almost anything.
-  if existing.kind is not :file or existing.size == 0 { return false }
-  existing.size != image.size or not image.is_image(io.read(output))
+  source is some(file) and file.is_same_file(existing)
 }

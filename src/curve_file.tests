@@ -34,11 +34,6 @@ test "input that arrives in two pieces is read whole, wherever it's cut" {
   expect read(none) == read_file(contents)
 }
 
-test "whatever a file holds may have been piped in, unless it's empty" (contents: List<u8>) {
-  Fs.files["output"] = copy contents
-  expect would_overwrite(origin(none), "output") == (contents.size > 0)
-}
-
 test "a comment doesn't swallow readings whose lines end in a bare CR" {
   contents = "0 0\n1023 1023\n# measured again\r512 900\r513 901\r"
   expect read_file(contents) fails BadFile { line_number: 3, problem: BadLine.ending }

@@ -12,6 +12,7 @@ import ./controller { Registers }
 import ./curve { Curve, MissingEnd }
 import ./curve_file { BadFile }
 import ./image
+import ./register_file
 import ./report
 import ./search
 import ./verdict
@@ -101,16 +102,22 @@ fn read_curve(file: cli.FileOrDash) -> (io.Stat?, Curve) fails Failure {
   }
 }
 
-fn would_overwrite_curve(origin: io.Stat?, output: cli.File) -> Bool fails Failure {
-  curve_file.would_overwrite(origin, output.path()) catch e {
+fn check_register_file(origin: io.Stat?, output: cli.File) fails Failure {
+  (is_curve, may_replace) = (
+    curve_file.would_overwrite(origin, output.path()),
+    register_file.may_replace(output.path()),
+  ) catch e {
     fail Failure { exit: :not_written, message: "{e}" }
   }
-}
 
-fn overwrite_message(origin: io.Stat?) -> Text {
-  if curve_file.is_file(origin) { return "the registers would overwrite the curve" }
-  rule = "when it's piped or redirected, only earlier registers are replaced"
-  "the registers might overwrite the curve: {rule}"
+  if is_curve {
+    fail Failure { exit: :bad_input, message: "the registers would overwrite the curve" }
+  }
+
+  if not may_replace {
+    message = "{output.text()} isn't a register file, so it won't be replaced"
+    fail Failure { exit: :bad_input, message }
+  }
 }
 
 // A reader that stops early, as `head` does, doesn't change the verdict.
@@ -134,9 +141,7 @@ fn run(options: Options) fails Failure {
   }
 
   (origin, curve) = read_curve(options.curve)
-  if would_overwrite_curve(origin, options.registers) {
-    fail Failure { exit: :bad_input, message: overwrite_message(origin) }
-  }
+  check_register_file(origin, options.registers)
 
   registers = search.propose(curve)
   print_report(registers, curve)

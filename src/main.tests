@@ -28,6 +28,27 @@ fn tight_zigzag() -> Text {
 // No output is within a code of both readings at level 100.
 fn contradictory() -> Text { zigzag() + "100 732.5\n100 738.5\n" }
 
+// What an earlier run left in old.hex.
+const old_registers = """
+  0000 0000
+  5440 5440
+  5840 5840
+  5A60 5A60
+  5C40 5C40
+  5D50 5D50
+  5E60 5E60
+  5F70 5F70
+  6040 6040
+  60C8 60C8
+  6150 6150
+  61D8 61D8
+  6260 6260
+  62EA 62EA
+  6374 6374
+  63FE 63FE
+
+  """
+
 fn with_tool(scene: fn()) {
   scenarios.run(
     main,
@@ -36,7 +57,7 @@ fn with_tool(scene: fn()) {
       ("good", zigzag()),
       ("tight", tight_zigzag()),
       ("bad", contradictory()),
-      ("old.hex", "old\n"),
+      ("old.hex", old_registers),
     ],
     scene,
   )
@@ -59,7 +80,7 @@ test "a curve that fits is written, from a file or from standard input" with sce
     expect read_file("old.hex") == hex
 
     write_file("earlier.hex", each("", hex.replace("6000", "5FFF")))
-    expect run_command("- earlier.hex", input: zigzag()).exit_code == 0
+    expect run_command("{each("good", "-")} earlier.hex", input: zigzag()).exit_code == 0
     expect read_file("earlier.hex") == hex
   })
 }
@@ -89,7 +110,7 @@ test "a refusal names the span, and writes nothing" with scenarios {
     miss = "span 1 (levels 64-127) is off by 6.000 at level 100"
     expect refused.stderr == "gamma-knots: no registers were written: {miss}\n"
     expect refused.stdout.ends_with("Measure these spans again:\n  {miss}\n")
-    expect read_file("old.hex") == "old\n"
+    expect read_file("old.hex") == old_registers
     expect run_command("bad new.hex").exit_code == 1 and read_file("new.hex") is none
   })
 }
@@ -102,7 +123,7 @@ test "bad input exits with 2" with scenarios {
     expect run_command("- old.hex", input: "0 0\n")
       == failure(2, "the curve has no reading for level 1023")
     expect run_command("good").exit_code == 2
-    expect read_file("old.hex") == "old\n"
+    expect read_file("old.hex") == old_registers
   })
 }
 
@@ -110,8 +131,7 @@ test "the measurements are never overwritten" with scenarios {
   with_tool(() => {
     expect run_command("good ./good") == failure(2, "the registers would overwrite the curve")
 
-    rule = "when it's piped or redirected, only earlier registers are replaced"
-    refused = failure(2, "the registers might overwrite the curve: {rule}")
+    refused = failure(2, "good isn't a register file, so it won't be replaced")
     expect run_command("- good", input: zigzag()) == refused
     expect run_command("- good", input: zigzag() + "1 520\n") == refused
     expect read_file("good") == zigzag()

@@ -28,20 +28,25 @@ ln c hard-link
 ln -s c soft-link
 expect_kept() {
   expect_exit 2 sh -c "$2"
-  expect_text err "the registers $1 overwrite the curve"
+  expect_text err "$1"
   cmp c line.txt
   cmp hard-link line.txt
 }
 
-expect_kept would '"$PROGRAM" soft-link hard-link'
-expect_kept would '"$PROGRAM" /dev/stdin c < c'
-expect_kept might '"$PROGRAM" - c < c'
-expect_kept might '"$PROGRAM" - c <> c'
-expect_kept might '"$PROGRAM" - hard-link < c'
-expect_kept might '"$PROGRAM" - soft-link < c'
-expect_kept might '"$PROGRAM" - /dev/stdin < c'
-expect_kept might 'cat c | "$PROGRAM" - c'
-expect_kept might 'cat c | "$PROGRAM" /dev/stdin c'
+own='the registers would overwrite the curve'
+other="isn't a register file, so it won't be replaced"
+expect_kept "$own" '"$PROGRAM" soft-link hard-link'
+expect_kept "$own" '"$PROGRAM" /dev/stdin c < c'
+expect_kept "$other" '"$PROGRAM" - c < c'
+expect_kept "$other" '"$PROGRAM" - c <> c'
+expect_kept "$other" '"$PROGRAM" - hard-link < c'
+expect_kept "$other" '"$PROGRAM" - soft-link < c'
+expect_kept "$other" '"$PROGRAM" - /dev/stdin < c'
+expect_kept "$other" 'cat c | "$PROGRAM" - c'
+expect_kept "$other" 'cat c | "$PROGRAM" /dev/stdin c'
+expect_kept "c $other" '"$PROGRAM" line.txt c'
+expect_kept "soft-link $other" '"$PROGRAM" line.txt soft-link'
+expect_kept "/dev/stdout $other" '"$PROGRAM" line.txt /dev/stdout >> c'
 
 # That goes for a file that's changed on its way, too. Bash puts a long here-string in a file.
 { echo level,code; cat line.txt; yes '# a comment' | head -n 20000; } > export.csv
@@ -56,15 +61,17 @@ do
   cmp csv export.csv
 done
 
-# Earlier registers are still replaced, and so is a file that's known not to be the source.
-for command in '"$PROGRAM" - out.hex < c' 'cat c | "$PROGRAM" - out.hex'; do
+# Earlier registers are still replaced.
+for command in '"$PROGRAM" c out.hex' '"$PROGRAM" - out.hex < c' 'cat c | "$PROGRAM" - out.hex'; do
   sed 's/0/1/' line.hex > out.hex
   expect_exit 0 sh -c "$command"
   cmp out.hex line.hex
 done
 
-expect_exit 0 "$PROGRAM" line.txt c
-cmp c line.hex
+# A device can be given the registers.
+expect_exit 0 "$PROGRAM" line.txt /dev/null
+expect_exit 0 "$PROGRAM" line.txt /dev/stdout
+tail -n 16 out | cmp - line.hex
 
 expect_exit 2 "$PROGRAM" missing out.hex
 expect_text err 'no such file or folder'

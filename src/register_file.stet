@@ -1,0 +1,19 @@
+// The file that the registers go to, and whether what it holds now may be lost.
+import io
+import ./image
+
+// It may if it's empty or has earlier registers. A new file or a device has nothing to lose.
+pub fn may_replace(output: Path) -> Bool fails io.Error {
+  claim if succeeds and result {
+    any io.stat(path) returned found {
+      path == output
+        and if found is some(existing) and existing.kind is :file and existing.size > 0 {
+          any io.read(from, _) returned contents { from == output and image.is_image(contents) }
+        }
+    }
+  }
+
+  existing = io.stat(output) else return true
+  if existing.kind is not :file or existing.size == 0 { return true }
+  existing.size == image.size and image.is_image(io.read(output))
+}
