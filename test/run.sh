@@ -61,6 +61,11 @@ do
   cmp csv export.csv
 done
 
+# A file that fills during the run is kept too. Here it's empty until the report goes into it.
+expect_exit 2 sh -c '"$PROGRAM" line.txt report > report'
+expect_text err "report $other"
+expect_text report 'Every level'
+
 # Earlier registers are still replaced.
 for command in '"$PROGRAM" c out.hex' '"$PROGRAM" - out.hex < c' 'cat c | "$PROGRAM" - out.hex'; do
   sed 's/0/1/' line.hex > out.hex
