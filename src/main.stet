@@ -47,6 +47,12 @@ claim before io.save(path, _, _) {
   }
 }
 
+// That's seen again once the search and the report are done, since they can take a long time.
+claim before io.save(path, _, _) {
+  register_file.is_stream(path)
+    or after verdict.approve(_, _) returned _ { register_file.may_replace(path) returned true }
+}
+
 // A refusal is about the curve that was named, just as an approval is.
 claim before verdict.approve(_, curve) {
   any cli.read<Options>(_, _, _, _, _) returned options {

@@ -17,3 +17,9 @@ pub fn may_replace(output: Path) -> Bool fails io.Error {
   if existing.kind is not :file or existing.size == 0 { return true }
   existing.size == image.size and image.is_image(io.read(output))
 }
+
+// Whether the name is that of standard output or standard error. A save adds to those, so it loses
+// nothing even if they're redirected to a file.
+pub fn is_stream(output: Path) -> Bool {
+  output.display() is "/dev/stdout" | "/dev/stderr" | "/dev/fd/1" | "/dev/fd/2"
+}
