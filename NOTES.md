@@ -32,5 +32,6 @@ SPEC.md leaves these open. Each has the answer that the program uses today.
 - A reading below -1 or above 1024 is bad input, since no output code is within one of it.
 - Errors are printed to three places, and a miss is never shown as less than 1.001.
 - A file holds registers if it's laid out just as the tool writes them: sixteen lines of upper-case hex that end in LF, the last of which starts with `63FE`. If it can't be read to find out, the run exits with 3.
+- The register file is checked before the search, and again just before the save. If it has been given anything but registers in between, as by `gamma-knots curve out > out`, it's kept and the run exits with 2, though the report has been printed. `/dev/stdout`, `/dev/stderr`, `/dev/fd/1` and `/dev/fd/2` are only checked the first time, since the registers are added to those.
 - The curve's own file is only known if the curve is named. Then the message is that the registers would overwrite the curve, even for a pipe or a device that's named twice.
 - If the report can't be printed, no registers are written. A reader that only stops early, as `head` does, changes nothing.

@@ -33,7 +33,7 @@ It exits with 0 if the registers were written, 1 if it refused, 2 for bad input 
 
 **A refusal** names the span with the largest error, which is over one code. Its message has that span's true first and last levels, its worst level and that level's error. It saves nothing, and exits with 1, which no other run that gets past its arguments does. The report's spans come from the same proved code, and the list of those to measure again has every span that misses, and no other.
 
-**The save.** All that's ever saved is the exact hex of registers that passed for the curve that you named, and it only goes to the register file that you named. If the curve is a named file, the register file was first seen to be a different one. However the curve is given, any file that it replaces was first seen to be empty or to hold registers. Another program could still swap files after that. Registers that get a passing verdict are always sent to be saved, and a run that gets past its arguments exits with 0 just when that worked.
+**The save.** All that's ever saved is the exact hex of registers that passed for the curve that you named, and it only goes to the register file that you named. If the curve is a named file, the register file was first seen to be a different one. However the curve is given, any file that it replaces was first seen to be empty or to hold registers, and that's seen again after the verdict, unless the registers go to standard output or standard error. Another program could still change it in the instant after that. Registers that get a passing verdict are always sent to be saved unless that second check fails, and a run that gets past its arguments exits with 0 just when that worked.
 
 **Panics.** The program's own code can only panic if the table formatter returns more lines than it was given rows, or the count of lines overflows.
 

@@ -156,6 +156,11 @@ fn run(options: Options) fails Failure {
     fail Failure { exit: :refused, message }
   }
 
+  // The file may have been written to since it was first checked, even by the report.
+  if not register_file.is_stream(options.registers.path()) {
+    check_register_file(origin, options.registers)
+  }
+
   io.save(options.registers.path(), image.encode(approved)) catch e {
     fail Failure { exit: :not_written, message: "can't write the registers: {e}" }
   }
@@ -164,7 +169,7 @@ fn run(options: Options) fails Failure {
 fn main() -> u8 {
   claim cli.read called
   claim after io.write_stdout(_) returned _ { verdict.approve called }
-  claim after verdict.approve(_, _) returned _ { io.save called }
+  claim after verdict.approve(_, _) returned _ { io.save called or check_register_file failed _ }
   claim if verdict.approve failed _ { result == 1 and io.save never called }
   claim if cli.read returned _ { (result == 1) == (verdict.approve failed _) }
   claim if cli.read returned _ { (result == 0) == (io.save returned _) }
