@@ -1,5 +1,6 @@
 import half { F16 }
 import random
+import ./plain_controller { model_output, one, rounded, units }
 
 // The inputs are 0, 64, 128 … 896 and 1023, and each output equals its input.
 fn diagonal() -> [Knot; knot_count] {
@@ -47,28 +48,6 @@ test "each step is rounded, worked by hand" {
   // Halves above 512 are 0.5 apart, so 600.25 and 600.75 are ties, and go to the even neighbor.
   line = Line.between(Knot.rounded(0.0, 600.0), Knot.rounded(4.0, 601.0))
   expect line.at(1.0) == 600.0 and line.at(3.0) == 601.0
-}
-
-// The model uses no floats. It counts in the smallest half, which is 2^-24.
-const one = 1 << 24
-
-fn units(register: F16) -> Int {
-  (exponent, fraction) = (Int(register.bits()) / 1024, Int(register.bits()) % 1024)
-  if exponent == 0 { fraction } else { (1024 + fraction) << (exponent - 1) }
-}
-
-// Rounds a ratio to 11 significant bits, with ties going to the even one.
-fn rounded(numerator: Int, denominator: Int = 1) -> Int {
-  var step = 1
-  while numerator.abs() / denominator >= 2048 * step { step *= 2 }
-  step * (numerator.mul_div(1, denominator * step, :half_even) else panic("it fits"))
-}
-
-fn model_output(start: Knot, end: Knot, level: Int) -> Int {
-  run = rounded(units(end.input) - units(start.input))
-  rise = rounded(units(end.output) - units(start.output))
-  fraction = rounded(rounded(level * one - units(start.input)) * one, run)
-  rounded(units(start.output) + rounded(fraction * rise, one))
 }
 
 // The bits of a half from 0 to 1023.

@@ -10,15 +10,15 @@ fn read_file(contents: [u8]) -> Curve {
 
 test "a byte-order mark, CR LF and a missing last line feed change nothing" {
   (mark, ending) = (each("", "\u{feff}"), each("\n", "\r\n", " # a note\r\n"))
-  curve = read_file("{mark}0 1{ending}5 2{ending}1023 3{each("", ending)}")
+  curve = read_file("{mark}0 1{ending}5 2{ending}1023 1003{each("", ending)}")
   expect curve.targets[0].low == 1.0 and curve.targets[5].low == 2.0
-  expect curve.targets[1023].low == 3.0
+  expect curve.targets[1023].low == 1003.0
 }
 
 test "a line can be longer than the reader's buffer" {
   padding = " ".repeat(each(4085, 4086, 4087, 200_000))
-  curve = read_file("0 0\n5{padding}2.125\n1023 3 #{padding}7 9\n")
-  expect curve.targets[5] == Target { low: 2.125, high: 2.125 } and curve.targets[7].high < 3.0
+  curve = read_file("0 0\n5{padding}2.125\n1023 1003 #{padding}7 9\n")
+  expect curve.targets[5] == Target { low: 2.125, high: 2.125 } and curve.targets[7].high < 5.0
 }
 
 test "a bad line is numbered from 1, counting blank ones" {

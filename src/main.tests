@@ -4,21 +4,21 @@ import server/scenarios {
   CommandResult, check_all_or_nothing, read_file, run_command, start_command, write_file,
 }
 
-// A curve that zigzags between 512 and 1016, with a corner at each of these levels. Only one
+// A curve that climbs from 512 to 1016 in steps, with a corner at each of these levels. Only one
 // set of inputs can fit it, and bright levels have few candidates, so the search is quick.
 const corners = [0, 64, 128, 192, 256, 320, 384, 448, 512, 576, 640, 704, 768, 832, 896, 1023]
 
-fn zigzag() -> Text {
+fn stairs() -> Text {
   var text = ""
-  for i, level in corners { text.add("{level} {512 + i % 2 * 504}\n") }
+  for i, level in corners { text.add("{level} {512 + (i + 1) / 2 * 63}\n") }
   text
 }
 
 // Readings that are two codes apart leave each level one candidate, so the search is quicker still.
-fn tight_zigzag() -> Text {
+fn tight_stairs() -> Text {
   var text = ""
   for i, level in corners {
-    code = if i == 15 { 639 } else { 512 + i % 2 * 256 }
+    code = if i == 15 { 864 } else { 513 + (i + 1) / 2 * 32 }
     text.add("{level} {code - 1}\n{level} {code + 1}\n")
   }
 
@@ -26,7 +26,7 @@ fn tight_zigzag() -> Text {
 }
 
 // No output is within a code of both readings at level 100.
-fn contradictory() -> Text { zigzag() + "100 732.5\n100 738.5\n" }
+fn contradictory() -> Text { stairs() + "100 575\n100 581\n" }
 
 // What an earlier run left in old.hex.
 const old_registers = """
@@ -54,8 +54,8 @@ fn with_tool(scene: fn()) {
     main,
     autostart: false,
     files: [
-      ("good", zigzag()),
-      ("tight", tight_zigzag()),
+      ("good", stairs()),
+      ("tight", tight_stairs()),
       ("bad", contradictory()),
       ("old.hex", old_registers),
     ],
@@ -74,13 +74,13 @@ test "a curve that fits is written, from a file or from standard input" with sce
     expect written.stdout.contains("\nEvery level is within one code.")
     hex = read_file("new.hex") else ""
     expect hex.lines().size == 16
-    expect hex.starts_with("0000 6000\n5400 63F0\n5800 6000\n") and hex.ends_with("63FE 63F0\n")
+    expect hex.starts_with("0000 6000\n5400 607E\n5800 607E\n") and hex.ends_with("63FE 63F0\n")
 
     expect run_command("good old.hex").exit_code == 0
     expect read_file("old.hex") == hex
 
     write_file("earlier.hex", each("", hex.replace("6000", "5FFF")))
-    expect run_command("{each("good", "-")} earlier.hex", input: zigzag()).exit_code == 0
+    expect run_command("{each("good", "-")} earlier.hex", input: stairs()).exit_code == 0
     expect read_file("earlier.hex") == hex
   })
 }
@@ -107,7 +107,7 @@ test "a refusal names the span, and writes nothing" with scenarios {
   with_tool(() => {
     refused = run_command("bad old.hex")
     expect refused.exit_code == 1
-    miss = "span 1 (levels 64-127) is off by 6.000 at level 100"
+    miss = "span 1 (levels 65-126) is off by 6.000 at level 100"
     expect refused.stderr == "gamma-knots: no registers were written: {miss}\n"
     expect refused.stdout.ends_with("Measure these spans again:\n  {miss}\n")
     expect read_file("old.hex") == old_registers
@@ -132,16 +132,16 @@ test "the measurements are never overwritten" with scenarios {
     expect run_command("good ./good") == failure(2, "the registers would overwrite the curve")
 
     refused = failure(2, "good isn't a register file, so it won't be replaced")
-    expect run_command("- good", input: zigzag()) == refused
-    expect run_command("- good", input: zigzag() + "1 520\n") == refused
-    expect read_file("good") == zigzag()
+    expect run_command("- good", input: stairs()) == refused
+    expect run_command("- good", input: stairs() + "1 520\n") == refused
+    expect read_file("good") == stairs()
   })
 }
 
 test "nor are they when they only become a curve on their way to standard input" with scenarios {
   (contents, input) = each(
-    ("level,code\n" + zigzag(), zigzag()),  // The header was stripped.
-    ("1 520\n", zigzag() + "1 520\n"),      // One level was measured again, in a file of its own.
+    ("level,code\n" + stairs(), stairs()),  // The header was stripped.
+    ("1 520\n", stairs() + "1 520\n"),      // One level was measured again, in a file of its own.
   )
 
   with_tool(() => {
@@ -202,9 +202,9 @@ test "whatever fails, the register file is the old one or the new one" with scen
 test "a disk that fails never gets the measurements overwritten" with scenarios {
   command = each("tight ./tight", "- tight")
   with_tool(() => {
-    result = simulate(only: [:error], () => run_command(command, input: tight_zigzag()))
+    result = simulate(only: [:error], () => run_command(command, input: tight_stairs()))
     expect result.exit_code is 2 | 3
-    expect read_file("tight") == tight_zigzag()
+    expect read_file("tight") == tight_stairs()
   })
 }
 

@@ -1,9 +1,12 @@
 import random
 import ./controller { Knot, Line, Registers, knot_count }
 import ./curve { Curve, Target }
+import ./plain_controller { model_output, one, units }
 import ./plain_search { can_fit, is_close, plain_knots }
+import ./report
 import ./samples { curve_of }
 import ./spans { error_at }
+import ./verdict { Refusal, approve }
 
 // What a path's misses cost, as the sum of their squared widths, and then its squared error.
 type Score = (Int, F64)
@@ -143,6 +146,47 @@ test "the only spans that miss are those with bad readings" {
       expect registers.span_of(level) == registers.span_of(if level < 550 { 300 } else { 800 })
     }
   }
+}
+
+// Plays the controller from the knots by the model in whole numbers, and checks the report by that.
+fn expect_fit(curve: Curve) {
+  registers = approve(propose(curve), curve).registers
+  knots = registers.knots
+  rows = report.text(registers, curve, has_styles: false).lines()
+  for level, target in curve.targets {
+    exact = if knots.find_where(knot => units(knot.input) > level * one) is some(end) {
+      model_output(knots[end - 1], knots[end], level)
+    } else {
+      units(knots[15].output)
+    }
+
+    output = F64(exact) / F64(one)
+    expect is_close(output, target) and 0.0 <= output <= 1023.0
+    printed = rows[level + 1].words().list()
+    expect printed[0] == "{level}" and printed[3] == output.to_fixed(3)
+    expect printed[4] == (output - target.low).abs().to_fixed(3)
+  }
+}
+
+// test/flashed.py can only try curves that the command accepts, so the others are tried here.
+test "a falling curve is fitted" { expect_fit(curve_of(level => gamma(1023 - level, 2.2))) }
+
+test "a black curve is fitted, through its noise" {
+  var rng = random.new(1)
+  expect_fit(curve_of(_ => (rng.float() - 0.5) * 1.8))
+}
+
+test "a dim curve is fitted" { expect_fit(curve_of(level => gamma(level, 2.2) / 10.0)) }
+
+test "readings that are far apart at either end are refused, in a narrow span" {
+  (level, target) =
+    each((0, Target { low: 0.0, high: 512.0 }), (1023, Target { low: 512.0, high: 1023.0 }))
+
+  var curve = curve_of(at => gamma(at, 2.2))
+  curve.targets[level] = target
+  expect approve(propose(curve), curve) fails Refusal { span }
+    and span.first <= level <= span.last
+    and span.last - span.first < 100
 }
 
 // A gamma curve with two readings at each level, which are `spread` codes either side of it.

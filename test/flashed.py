@@ -78,12 +78,12 @@ def srgb(x):
 for gamma in (1.0, 1.8, 2.2, 2.4, 2.6):
     expect_fit(f"gamma-{gamma}", measure(lambda x: x**gamma))
 expect_fit("srgb", measure(srgb))
-expect_fit("falling", measure(lambda x: (1 - x) ** 2.2))
+expect_fit("sagging", measure(lambda x: 0.6 + 0.009 * (1 - x) ** 2.2))
 expect_fit("noisy", measure(lambda x: x**2.2, noise=0.4))
 expect_fit("whole-codes", [[round(code)] for [code] in measure(lambda x: x**2.2)])
-expect_fit("black", measure(lambda x: 0, noise=0.9))
+expect_fit("black-half", measure(lambda x: max(2 * x - 1, 0), noise=0.5))
 expect_fit("white", measure(lambda x: 1, noise=0.9))
-expect_fit("dim", measure(lambda x: x**2.2 / 10))  # Dark, gentle curves are the slowest to search.
+expect_fit("dim", measure(lambda x: x**2.2 * 0.501))  # Dark, gentle curves are the slowest to search.
 expect_fit("million-readings", measure(lambda x: x**2.2, noise=0.1, repeats=1000))
 
 for bad_level in (100, 500, 900):
@@ -91,9 +91,9 @@ for bad_level in (100, 500, 900):
     glitched[bad_level][0] += 6
     expect_refusal(f"glitch-{bad_level}", glitched, bad_level)
 
-for bad_level in (0, 1023):
+for bad_level, code in ((0, 8), (1023, 1015)):
     disagreeing = measure(lambda x: x**2.2)
-    disagreeing[bad_level].append(512)
+    disagreeing[bad_level].append(code)
     expect_refusal(f"disagreeing-{bad_level}", disagreeing, bad_level)
 
 expect_refusal("steep-at-black", measure(lambda x: x ** (1 / 2.2)), 1)
