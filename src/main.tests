@@ -183,6 +183,31 @@ test "another panel's measurements aren't replaced" with scenarios {
   })
 }
 
+// Whatever the register file is, it's the curve that's reported, and no file is made or changed.
+fn expect_bad_curve(curve: Str, message: Str) {
+  (source, output) = (each("c.txt", "-"), each("out.hex", "old.hex", "good", "c.txt"))
+  with_tool(() => {
+    write_file("c.txt", curve)
+    before = read_file("./{output}")
+    expect run_command("{source} {output}", input: curve) == failure(2, message)
+    expect read_file("./{output}") == before
+  })
+}
+
+test "a curve that falls is bad input" with scenarios {
+  (curve, levels, readings) = each(
+    (stray_gamma, "192 to level 256", "68.45 and then 36.81"),
+    ("0 0\n256 256\n512 512\n768 768\n1023 10", "768 to level 1023", "768 and then 10"),
+    (
+      "700 590\n1023 1023\n500 600.125\n600 595\n0 0\n400 600.125\n650 590.5\n650 590\n500 599.5\n",
+      "500 to level 650",
+      "600.125 and then 590",
+    ),
+  )
+
+  expect_bad_curve(curve, "the curve falls from level {levels}: it reads {readings}")
+}
+
 test "registers that can't be written exit with 3" with scenarios {
   with_tool(() => {
     expect CommandResult { ..run_command("good nowhere/new.hex"), stdout: "" }
