@@ -2,7 +2,7 @@
 import io
 import system
 import ./curve { BadLine, Curve, Readings }
-import ./meaning { is_curve_of, lines_of }
+import ./meaning { holds_up, is_curve_of, lines_of }
 
 pub data BadFile { line_number: Int, problem: BadLine }
 
@@ -15,6 +15,14 @@ pub fn read(path: Path?) -> Curve {
     any io.reader_or_stdin(opened) returned input {
       opened == path and every contents: List<u8> {
         if io.holds(input.name, contents) { is_curve_of(result, lines_of(contents)) }
+      }
+    }
+  }
+
+  claim if succeeds {
+    every io.reader_or_stdin(_) returned input {
+      every contents: List<u8> {
+        if io.holds(input.name, contents) { holds_up(lines_of(contents)) }
       }
     }
   }

@@ -97,6 +97,26 @@ pub spec fn range_at(lines: [List<u8>], level: Int) -> Target? {
   Target { low: min(range.low, measured.code), high: max(range.high, measured.code) }
 }
 
+// Falls are worked out from the readings' decimal digits, in units of 1e-15 of a code.
+type Digits = Decimal(15)
+spec fn ten_codes() -> Int { 10_000_000_000_000_000 }
+
+// Returns how far the second level's lowest reading is below the first's highest, if both have one.
+spec fn fall_between(lines: [List<u8>], first: Int, second: Int) -> Int? {
+  high = try Digits.from_float((try range_at(lines, first)).high, :floor)
+  low = try Digits.from_float((try range_at(lines, second)).low, :floor)
+  high.units - low.units
+}
+
+// Whether no level has a reading that's more than ten codes below one at a lower level.
+pub spec fn holds_up(lines: [List<u8>]) -> Bool {
+  every second in 0..1024 {
+    every first in 0..second {
+      if fall_between(lines, first, second) is some(fall) { fall <= ten_codes() }
+    }
+  }
+}
+
 // No reading is lost, however many others its level has, and wherever they are in the file.
 pub proof fn range_holds_reading(lines: [List<u8>], at: Int, measured: Measurement) {
   require every line in lines { is_understood(line) }
