@@ -3,8 +3,7 @@
 ## Open questions
 SPEC.md leaves these open. Each has the answer that the program uses today.
 
-7. **Should a curve that no real panel has be refused?** We fit whatever is given. So a file whose last line was cut from `1023 1023` to `1023 10` gets registers that make white nearly black, and readings from 0 to 1 get a black screen. The alternative is to refuse a curve that falls by more than some limit, or whose white is too dim.
-8. **Should a refusal point to the stray reading?** We name spans that miss, and the stray reading is nearly always in one. But take a gamma of 2.4 that's measured at every 64th level, and is 50 too high at level 192: only levels 101-190 are named. The alternative is to list readings that stand out from their neighbors too, which needs a limit.
+7. **Should a curve whose white is dim be refused?** We fit it, so readings from 0 to 1 get a black screen.
 
 ## Rules that must always hold
 1. The knots' inputs, as the registers hold them, are strictly increasing, so no span is empty or reversed.
@@ -13,9 +12,11 @@ SPEC.md leaves these open. Each has the answer that the program uses today.
 4. Registers are only written if all 1024 levels, computed as the controller does, are within one code of the measured curve.
 5. A refusal names a span that really misses, and leaves the register file as it was.
 6. The hex that I flash is exactly the registers that were checked.
-7. I'm not sent back to measure again when the knots that the tool can choose from would fit.
+7. If my curve is accepted, I'm not sent back to measure again when the knots that the tool can choose from would fit.
 8. The registers never overwrite the measurements that they were fitted to.
 9. A run never replaces a file that holds anything but registers.
+10. No registers are written for a curve that falls by more than 10 codes. No other curve is turned away for that reason.
+11. When I'm told that the curve falls, both levels were measured, and their readings really fall by that much.
 
 ## Other rules
 - The controller computes `y0 + ((x - x0) / (x1 - x0)) * (y1 - y0)`, with each of the six operations rounded to half precision, ties to even, and nothing fused. A level that equals a knot's input gives that knot's output.
@@ -26,7 +27,9 @@ SPEC.md leaves these open. Each has the answer that the program uses today.
 - Of the knots that fit, it takes those with the least estimated squared error, which may not be those with the smallest worst error.
 - If none fit, the report is for the knots whose missing spans are narrowest, by the sum of their squared widths. The refusal names the span with the largest error.
 - When every level passes, the three spans with the largest errors are highlighted, but never one that's exact. Otherwise it's every span that misses. On a terminal they're in reverse video too.
-- The curve is taken as it's measured. It needn't rise, and a stray reading is followed if there are knots to spare.
+- A curve that's accepted is taken as it's measured. It needn't rise, and a stray reading is followed if there are knots to spare. Stray readings aren't listed.
+- Of equal falls, the one that's named has the lowest second level, and then the highest first level. Its readings are the highest at the first level and the lowest at the second.
+- Falls are worked out in decimal, so 16.1 to 6.1 is exactly 10. A reading with more than 15 significant digits counts as the nearest 64-bit float, and falls are compared with each other to 15 places.
 - Spans are numbered from 0. A level on a knot belongs to the span that starts there, and level 1023 to the last span.
 - Lines end in LF or CR LF. A bare CR in the middle of a line is bad input, even in a comment, since readings may follow it.
 - A reading below -1 or above 1024 is bad input, since no output code is within one of it.

@@ -7,6 +7,8 @@ Fits a measured gamma curve to a display controller's sixteen half-precision kno
 
 **The curve** (or `-` for standard input) has a level from 0 to 1023 and its reading on each line, as `512 223.1` or `512,223.1`. Readings are in output codes, so scale them to make white 1023. `#` starts a comment. Levels 0 and 1023 have to be there, and levels that you skip are taken to lie on straight lines between their neighbors. If a level has several readings, the output has to be within one code of each, so delete a bad reading when you measure again.
 
+**A curve that falls** is bad input: no reading may be more than 10 codes below one at any lower level. The message gives the levels and readings of the largest fall. A smaller fall isn't noticed.
+
 **The register file** has a line for each knot, with its input and then its output: `54C0 40C0` is level 76 and code 2.375. NOTES.md has the controller's arithmetic. An existing file is only replaced if it's empty, or is laid out just as the tool writes registers.
 
 **The report** has each level's error, and then each span's largest. Rows in the worst spans are marked `*`, and those that are over one code `* MISS`. It ends like this:
@@ -23,6 +25,8 @@ It exits with 0 if the registers were written, 1 if it refused, 2 for bad input 
 ## What's proved
 **The curve.** Every line of the file is blank, a comment or a reading, or else the file is rejected. Each measured level holds just the lowest and highest of its readings, and skipped levels lie on straight lines between them, to a billionth of a code. That assumes that the file doesn't change while it's read, and relies on the standard library to turn digits into numbers.
 
+**A fall.** A curve is only accepted if no level's lowest reading is more than 10 codes below the highest at any lower level. If it's turned away for a fall, the message has two measured levels and their own readings, which are over 10 codes apart, and that's the largest fall, with ties broken as NOTES.md says. This relies on the standard library to give a reading's decimal digits.
+
 **The controller.** Its model gives a knot's output at that knot's level, and the formula in NOTES.md at every other level. Each step there is a 32-bit operation that's then rounded to a half. That this is the same as working in half precision is only tested.
 
 **The knots.** The search never panics, and its knots always meet these rules:
@@ -35,7 +39,7 @@ It exits with 0 if the registers were written, 1 if it refused, 2 for bad input 
 
 **The save.** All that's ever saved is the exact hex of registers that passed for the curve that you named, and it only goes to the register file that you named. If the curve is a named file, the register file was first seen to be a different one. However the curve is given, any file that it replaces was first seen to be empty or to hold registers, and that's seen again after the verdict, unless the registers go to standard output or standard error. Another program could still change it in the instant after that. Registers that get a passing verdict are always sent to be saved unless that second check fails, and a run that gets past its arguments exits with 0 just when that worked.
 
-**Panics.** The program's own code can only panic if the table formatter returns more lines than it was given rows, or the count of lines overflows.
+**Panics.** The program's own code can only panic if the table formatter returns more lines than it was given rows, if the standard library's decimal for a reading is missing or outside -1 to 1024, or if the count of lines overflows.
 
 ## What's only tested
 - The half-precision arithmetic, against a model in whole numbers and one in Python. Rounding is tried at every half and every tie, and each operation on every two halves from 0 to 1023. Nothing can show that real hardware agrees.

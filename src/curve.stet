@@ -38,7 +38,7 @@ pub data MissingEnd { level: Level }
 
 // The readings so far, by level.
 pub type Readings {
-  measured: [Target?; level_count],
+  pub readonly measured: [Target?; level_count],
   pub readonly lines: ProofOnly<List<List<u8>>>,
 }
   claim every line in @lines { is_understood(line) }

@@ -2,7 +2,8 @@
 import io
 import system
 import ./curve { BadLine, Curve, Readings }
-import ./meaning { holds_up, is_curve_of, lines_of }
+import ./meaning { holds_up, is_curve_of, is_largest_fall, lines_of }
+import ./plausibility { Fall, largest_fall }
 
 pub data BadFile { line_number: Int, problem: BadLine }
 
@@ -27,8 +28,19 @@ pub fn read(path: Path?) -> Curve {
     }
   }
 
+  claim if fails Fall(fall) {
+    any io.reader_or_stdin(opened) returned input {
+      opened == path and every contents: List<u8> {
+        if io.holds(input.name, contents) { is_largest_fall(fall, lines_of(contents)) }
+      }
+    }
+  }
+
   var input = io.reader_or_stdin(path)
-  read_lines(edit input).curve()
+  readings = read_lines(edit input)
+  curve = readings.curve()
+  if largest_fall(readings) is some(fall) { fail fall }
+  curve
 }
 
 // This splits the lines itself, since a proof can't see what `each_line` reads.

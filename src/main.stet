@@ -12,6 +12,7 @@ import ./controller { Registers }
 import ./curve { Curve, MissingEnd }
 import ./curve_file { BadFile }
 import ./image
+import ./plausibility { Fall }
 import ./register_file
 import ./report
 import ./search
@@ -101,6 +102,11 @@ fn read_curve(file: cli.FileOrDash) -> (io.Stat?, Curve) fails Failure {
     message = match e {
       BadFile(bad) => "line {bad.line_number}: {bad.problem.message}"
       MissingEnd(end) => "the curve has no reading for level {end.level}"
+      Fall(fall) => {
+        levels = "from level {fall.first} to level {fall.second}"
+        (from, to) = (fall.from.without_exponent(), fall.to.without_exponent())
+        "the curve falls {levels}: it reads {from} and then {to}"
+      }
       io.Error(error) => "{error}"
     }
 
@@ -137,6 +143,16 @@ fn print_report(registers: Registers, curve: Curve) fails Failure {
 }
 
 fn run(options: Options) fails Failure {
+  // The message has the fall's own levels and readings.
+  claim every curve_file.read(_) failed problem {
+    if problem is Fall(fall) {
+      levels = "from level {fall.first} to level {fall.second}"
+      (from, to) = (fall.from.without_exponent(), fall.to.without_exponent())
+      fails Failure { exit: :bad_input, message }
+        and message == "the curve falls {levels}: it reads {from} and then {to}"
+    }
+  }
+
   // What the technician reads is the refusal's own span, levels and error.
   claim every verdict.approve(_, _) failed refusal {
     span = refusal.span

@@ -208,6 +208,15 @@ test "a curve that falls is bad input" with scenarios {
   expect_bad_curve(curve, "the curve falls from level {levels}: it reads {readings}")
 }
 
+test "a bad line or a missing end is reported before a fall" with scenarios {
+  (curve, message) = each(
+    ("0 500\n1023 5\n1024 5\n", "line 3: the level has to be a whole number from 0 to 1023"),
+    ("0 500\n1022 5\n", "the curve has no reading for level 1023"),
+  )
+
+  expect_bad_curve(curve, message)
+}
+
 test "registers that can't be written exit with 3" with scenarios {
   with_tool(() => {
     expect CommandResult { ..run_command("good nowhere/new.hex"), stdout: "" }

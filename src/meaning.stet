@@ -1,6 +1,7 @@
-// What a file of measurements says, for claims to use. It shares nothing with the reader in
-// curve.stet that it judges, so keep it that way.
+// What a file of measurements says, for claims to use. It shares nothing with the code in
+// curve.stet and plausibility.stet that it judges, so keep it that way.
 import ./curve { Curve, Target }
+import ./plausibility { Fall }
 
 // A file's lines, without the byte-order mark that a spreadsheet may put first.
 pub spec fn lines_of(contents: [u8]) -> [List<u8>] {
@@ -101,11 +102,13 @@ pub spec fn range_at(lines: [List<u8>], level: Int) -> Target? {
 type Digits = Decimal(15)
 spec fn ten_codes() -> Int { 10_000_000_000_000_000 }
 
+pub spec fn digits_of(code: F64) -> Int? { (try Digits.from_float(code, :floor)).units }
+
 // Returns how far the second level's lowest reading is below the first's highest, if both have one.
-spec fn fall_between(lines: [List<u8>], first: Int, second: Int) -> Int? {
-  high = try Digits.from_float((try range_at(lines, first)).high, :floor)
-  low = try Digits.from_float((try range_at(lines, second)).low, :floor)
-  high.units - low.units
+pub spec fn fall_between(lines: [List<u8>], first: Int, second: Int) -> Int? {
+  high = try digits_of((try range_at(lines, first)).high)
+  low = try digits_of((try range_at(lines, second)).low)
+  high - low
 }
 
 // Whether no level has a reading that's more than ten codes below one at a lower level.
@@ -115,6 +118,28 @@ pub spec fn holds_up(lines: [List<u8>]) -> Bool {
       if fall_between(lines, first, second) is some(fall) { fall <= ten_codes() }
     }
   }
+}
+
+// Whether both levels have those readings, they fall by more than ten codes, and no other two
+// levels fall further. Any that fall as far end later, or end there too and start earlier.
+pub spec fn is_largest_fall(fall: Fall, lines: [List<u8>]) -> Bool {
+  start = range_at(lines, fall.first) else return false
+  end = range_at(lines, fall.second) else return false
+  depth = fall_between(lines, fall.first, fall.second) else return false
+  fall.first < fall.second
+    and identical(fall.from, start.high)
+    and identical(fall.to, end.low)
+    and depth > ten_codes()
+    and every second in 0..1024 {
+      every first in 0..second {
+        if fall_between(lines, first, second) is some(other) {
+          other <= depth
+            and if other == depth {
+              second > fall.second or (second == fall.second and first <= fall.first)
+            }
+        }
+      }
+    }
 }
 
 // No reading is lost, however many others its level has, and wherever they are in the file.

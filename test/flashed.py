@@ -63,6 +63,12 @@ def expect_refusal(name, readings, bad_level):
     assert first <= bad_level <= last and last - first < 100, (name, result.stderr)
 
 
+def expect_bad_input(name, readings, message):
+    result = run(name, readings)
+    assert result.returncode == 2 and message in result.stderr, (name, result.stderr)
+    assert result.stdout == "" and not os.path.exists(f"{name}.hex"), name
+
+
 def measure(shape, noise=0.0, repeats=1):
     rng = random.Random(1)
     return [
@@ -97,3 +103,5 @@ for bad_level, code in ((0, 8), (1023, 1015)):
     expect_refusal(f"disagreeing-{bad_level}", disagreeing, bad_level)
 
 expect_refusal("steep-at-black", measure(lambda x: x ** (1 / 2.2)), 1)
+
+expect_bad_input("falling", measure(lambda x: (1 - x) ** 2.2), "falls from level 0 to level 1023")

@@ -1,0 +1,58 @@
+fn readings_of(lines: [Text]) -> Readings {
+  var readings = Readings.new()
+  for line in lines { readings.add_line(line) }
+  readings
+}
+
+fn falling_levels(text: Str) -> (Level, Level)? {
+  largest_fall(readings_of(text.split(';').map(line => "{line}"))).map(f => (f.first, f.second))
+}
+
+test falling_levels {
+  "5 20;6 10"                   => none
+  "5 20;6 9.99999999999999"     => (5, 6)
+  "5 1024;6 1013.999999999999"  => (5, 6)
+  "5 10;6 1e-300"               => none
+  "5 10;6 -1e-300"              => (5, 6)
+  "0 1024;1023 -1"              => (0, 1023)
+  "5 30;6 24;7 18"              => (5, 7)  // The levels needn't be neighbors.
+  "0 0;5 20;5 900;1023 1023"    => none    // One level's readings are never a fall.
+  "5 20;5 900;6 889;6 950"      => (5, 6)  // But each of them counts against other levels.
+  "5 30;6 30;7 10;8 10"         => (6, 7)
+  "1 30.3;2 10.3;3 40.2;4 20.2" => (1, 2)  // In floats, the second fall is larger.
+}
+
+fn thousandths(count: Int) -> Text { (F64(count) / 1000.0).to_fixed(3) }
+
+test "a fall of exactly ten codes is allowed from any reading, and a thousandth more isn't" {
+  for low in -999..=1_014_000 by 997 {
+    high = thousandths(low + 10_000)
+    expect falling_levels("5 {high};6 {thousandths(low)}") is none
+    expect falling_levels("5 {high};6 {thousandths(low - 1)}") == (5, 6)
+  }
+}
+
+// There are few levels and steps, so that readings often share a level and falls often tie.
+type Position = Int where 0 <= it <= 3
+type Step = Int where 0 <= it <= 5
+type Base = Int where -1000 <= it <= 990_000
+
+test "the fall is the one that comparing every two lines finds" (
+  base: Base,
+  drawn: List<(Position, Step)>,
+) {
+  samples = drawn.map(((position, step)) => (341 * position, base + 5000 * step + step / 4))
+  var falls = List<(Int, Int, Int, Int)>()
+  for (first, high) in samples {
+    for (second, low) in samples {
+      if first < second and high - low > 10_000 { falls.push((first, second, high, low)) }
+    }
+  }
+
+  expected = falls
+    .min_by(((first, second, high, low)) => (low - high, second, -first))
+    .map(((first, second, high, low)) => (first, second, F64(high) / 1000.0, F64(low) / 1000.0))
+
+  found = largest_fall(readings_of(samples.map(((level, code)) => "{level} {thousandths(code)}")))
+  expect found.map(fall => (Int(fall.first), Int(fall.second), fall.from, fall.to)) == expected
+}
