@@ -208,6 +208,16 @@ test "a curve that falls is bad input" with scenarios {
   expect_bad_curve(curve, "the curve falls from level {levels}: it reads {readings}")
 }
 
+test "a dim white is bad input" with scenarios {
+  curve = each(
+    "0 0.1\n256 5.8\n512 26.3\n768 64.1\n1023 120.4\n",
+    "0 0\n1023 1\n",
+    "0 0\n1023 512.5\n1023 511.875\n",
+  )
+
+  expect_bad_curve(curve, "white is below 512: scale the readings so that white is 1023")
+}
+
 test "a bad line or a missing end is reported before a fall" with scenarios {
   (curve, message) = each(
     ("0 500\n1023 5\n1024 5\n", "line 3: the level has to be a whole number from 0 to 1023"),
