@@ -2,7 +2,7 @@
 import io
 import system
 import ./curve { BadLine, Curve, Readings }
-import ./meaning { holds_up, is_curve_of, is_largest_fall, lines_of }
+import ./meaning { holds_up, is_bright, is_curve_of, is_largest_fall, lines_of }
 import ./plausibility { Fall, largest_fall }
 
 pub data BadFile { line_number: Int, problem: BadLine }
@@ -23,7 +23,9 @@ pub fn read(path: Path?) -> Curve {
   claim if succeeds {
     every io.reader_or_stdin(_) returned input {
       every contents: List<u8> {
-        if io.holds(input.name, contents) { holds_up(lines_of(contents)) }
+        if io.holds(input.name, contents) {
+          holds_up(lines_of(contents)) and is_bright(lines_of(contents))
+        }
       }
     }
   }

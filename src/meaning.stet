@@ -142,6 +142,11 @@ pub spec fn is_largest_fall(fall: Fall, lines: [List<u8>]) -> Bool {
     }
 }
 
+// Whether even the lowest reading at the top level is at least 512.
+pub spec fn is_bright(lines: [List<u8>]) -> Bool {
+  range_at(lines, 1023) is some(white) and white.low >= 512.0
+}
+
 // No reading is lost, however many others its level has, and wherever they are in the file.
 pub proof fn range_holds_reading(lines: [List<u8>], at: Int, measured: Measurement) {
   require every line in lines { is_understood(line) }
