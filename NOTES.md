@@ -1,9 +1,7 @@
 # Notes
 
 ## Open questions
-SPEC.md leaves these open. Each has the answer that the program uses today.
-
-7. **Should a curve whose white is dim be refused?** We fit it, so readings from 0 to 1 get a black screen.
+None.
 
 ## Rules that must always hold
 1. The knots' inputs, as the registers hold them, are strictly increasing, so no span is empty or reversed.
@@ -15,7 +13,7 @@ SPEC.md leaves these open. Each has the answer that the program uses today.
 7. If my curve is accepted, I'm not sent back to measure again when the knots that the tool can choose from would fit.
 8. The registers never overwrite the measurements that they were fitted to.
 9. A run never replaces a file that holds anything but registers.
-10. No registers are written for a curve that falls by more than 10 codes. No other curve is turned away for that reason.
+10. No registers are written for a curve that falls by more than 10 codes, or whose white is below 512. No other curve is turned away for those reasons.
 11. When I'm told that the curve falls, both levels were measured, and their readings really fall by that much.
 
 ## Other rules
@@ -32,6 +30,7 @@ SPEC.md leaves these open. Each has the answer that the program uses today.
 - Falls are worked out in decimal, so 16.1 to 6.1 is exactly 10. A reading with more than 15 significant digits counts as the nearest 64-bit float, and falls are compared with each other to 15 places.
 - Spans are numbered from 0. A level on a knot belongs to the span that starts there, and level 1023 to the last span.
 - Lines end in LF or CR LF. A bare CR in the middle of a line is bad input, even in a comment, since readings may follow it.
+- If several things are wrong, only the first of these is reported: a bad line, a missing end, a fall, a dim white, the register file.
 - A reading below -1 or above 1024 is bad input, since no output code is within one of it.
 - Errors are printed to three places, and a miss is never shown as less than 1.001.
 - A file holds registers if it's laid out just as the tool writes them: sixteen lines of upper-case hex that end in LF, the last of which starts with `63FE`. If it can't be read to find out, the run exits with 3.

@@ -7,7 +7,11 @@ Fits a measured gamma curve to a display controller's sixteen half-precision kno
 
 **The curve** (or `-` for standard input) has a level from 0 to 1023 and its reading on each line, as `512 223.1` or `512,223.1`. Readings are in output codes, so scale them to make white 1023. `#` starts a comment. Levels 0 and 1023 have to be there, and levels that you skip are taken to lie on straight lines between their neighbors. If a level has several readings, the output has to be within one code of each, so delete a bad reading when you measure again.
 
-**A curve that falls** is bad input: no reading may be more than 10 codes below one at any lower level. The message gives the levels and readings of the largest fall. A smaller fall isn't noticed.
+**Two limits** catch a curve that's damaged or in the wrong units. If it breaks either, it's bad input, and nothing is printed but the reason.
+- No reading may be more than 10 codes below one at any lower level. The message gives the levels and readings of the largest fall.
+- No reading at level 1023 may be below 512.
+
+A smaller fall isn't noticed, and nor are wrong units with a white from 512 to 1024.
 
 **The register file** has a line for each knot, with its input and then its output: `54C0 40C0` is level 76 and code 2.375. NOTES.md has the controller's arithmetic. An existing file is only replaced if it's empty, or is laid out just as the tool writes registers.
 
@@ -25,7 +29,7 @@ It exits with 0 if the registers were written, 1 if it refused, 2 for bad input 
 ## What's proved
 **The curve.** Every line of the file is blank, a comment or a reading, or else the file is rejected. Each measured level holds just the lowest and highest of its readings, and skipped levels lie on straight lines between them, to a billionth of a code. That assumes that the file doesn't change while it's read, and relies on the standard library to turn digits into numbers.
 
-**A fall.** A curve is only accepted if no level's lowest reading is more than 10 codes below the highest at any lower level. If it's turned away for a fall, the message has two measured levels and their own readings, which are over 10 codes apart, and that's the largest fall, with ties broken as NOTES.md says. This relies on the standard library to give a reading's decimal digits.
+**The two limits.** A curve is only accepted if no level's lowest reading is more than 10 codes below the highest at any lower level, and its lowest at level 1023 is at least 512. It's only turned away for a dim white if it has one, and doesn't fall. If it's turned away for a fall, the message has two measured levels and their own readings, which are over 10 codes apart, and that's the largest fall, with ties broken as NOTES.md says. This relies on the standard library to give a reading's decimal digits.
 
 **The controller.** Its model gives a knot's output at that knot's level, and the formula in NOTES.md at every other level. Each step there is a 32-bit operation that's then rounded to a half. That this is the same as working in half precision is only tested.
 

@@ -2,8 +2,8 @@
 import io
 import system
 import ./curve { BadLine, Curve, Readings }
-import ./meaning { holds_up, is_bright, is_curve_of, is_largest_fall, lines_of }
-import ./plausibility { Fall, largest_fall }
+import ./meaning { holds_up, is_bright, is_curve_of, is_largest_fall, lines_of, range_at }
+import ./plausibility { DimWhite, Fall, has_dim_white, largest_fall }
 
 pub data BadFile { line_number: Int, problem: BadLine }
 
@@ -38,10 +38,22 @@ pub fn read(path: Path?) -> Curve {
     }
   }
 
+  claim if fails DimWhite(_) {
+    any io.reader_or_stdin(opened) returned input {
+      opened == path and every contents: List<u8> {
+        lines = lines_of(contents)
+        if io.holds(input.name, contents) {
+          range_at(lines, 1023) is not none and not is_bright(lines) and holds_up(lines)
+        }
+      }
+    }
+  }
+
   var input = io.reader_or_stdin(path)
   readings = read_lines(edit input)
   curve = readings.curve()
   if largest_fall(readings) is some(fall) { fail fall }
+  if has_dim_white(readings) { fail DimWhite {} }
   curve
 }
 

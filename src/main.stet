@@ -12,7 +12,7 @@ import ./controller { Registers }
 import ./curve { Curve, MissingEnd }
 import ./curve_file { BadFile }
 import ./image
-import ./plausibility { Fall }
+import ./plausibility { DimWhite, Fall, min_white }
 import ./register_file
 import ./report
 import ./search
@@ -107,6 +107,7 @@ fn read_curve(file: cli.FileOrDash) -> (io.Stat?, Curve) fails Failure {
         (from, to) = (fall.from.without_exponent(), fall.to.without_exponent())
         "the curve falls {levels}: it reads {from} and then {to}"
       }
+      DimWhite(_) => "white is below {min_white}: scale the readings so that white is 1023"
       io.Error(error) => "{error}"
     }
 

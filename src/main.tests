@@ -218,10 +218,13 @@ test "a dim white is bad input" with scenarios {
   expect_bad_curve(curve, "white is below 512: scale the readings so that white is 1023")
 }
 
-test "a bad line or a missing end is reported before a fall" with scenarios {
+test "a bad line is reported first, then a missing end, then a fall, and then a dim white"
+    with scenarios {
   (curve, message) = each(
     ("0 500\n1023 5\n1024 5\n", "line 3: the level has to be a whole number from 0 to 1023"),
     ("0 500\n1022 5\n", "the curve has no reading for level 1023"),
+    ("1 500\n1023 5\n", "the curve has no reading for level 0"),
+    ("0 500\n1023 5\n", "the curve falls from level 0 to level 1023: it reads 500 and then 5"),
   )
 
   expect_bad_curve(curve, message)

@@ -1,16 +1,19 @@
 // Turns away readings that no real panel gives.
-import ./controller { Level }
+import ./controller { Level, top_level }
 import ./curve { Readings }
-import ./meaning { digits_of, fall_between, holds_up, is_largest_fall, range_at }
+import ./meaning { digits_of, fall_between, holds_up, is_bright, is_largest_fall, range_at }
 
 // Falls are worked out in decimal, since in floats 16.1 - 6.1 is more than 10.
 type Digits = Decimal(15)
 type Codes = Digits where -1 <= it <= 1024
 
 const max_fall: Codes = 10
+pub const min_white = 512.0
 
 // The highest reading at the first level, and the lowest at the second.
 pub data Fall { first: Level, second: Level, from: F64, to: F64 }
+
+pub data DimWhite {}
 
 // Returns the digits that the reading prints as. One that has more than fifteen places is too small
 // to fall from, and rounding it down never moves a fall to it across the limit.
@@ -84,4 +87,11 @@ pub fn largest_fall(readings: Readings) -> Fall? {
   }
 
   largest
+}
+
+// Whether any reading at the top level is too low, as it is if it wasn't scaled to codes.
+pub fn has_dim_white(readings: Readings) -> Bool {
+  claim if range_at(readings.lines, 1023) is not none { result == not is_bright(readings.lines) }
+
+  readings.measured[top_level] is some(white) and white.low < min_white
 }

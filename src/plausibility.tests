@@ -56,3 +56,8 @@ test "the fall is the one that comparing every two lines finds" (
   found = largest_fall(readings_of(samples.map(((level, code)) => "{level} {thousandths(code)}")))
   expect found.map(fall => (Int(fall.first), Int(fall.second), fall.from, fall.to)) == expected
 }
+
+test "white is dim just when one of its own readings is below 512" (whites: List<Step>) {
+  lines = ["1022 0"] + whites.map(step => "1023 {thousandths(511_999 + step)}")
+  expect has_dim_white(readings_of(lines)) == whites.has(0)
+}

@@ -105,3 +105,4 @@ for bad_level, code in ((0, 8), (1023, 1015)):
 expect_refusal("steep-at-black", measure(lambda x: x ** (1 / 2.2)), 1)
 
 expect_bad_input("falling", measure(lambda x: (1 - x) ** 2.2), "falls from level 0 to level 1023")
+expect_bad_input("black", measure(lambda x: 0, noise=0.9), "white is below 512")

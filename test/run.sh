@@ -73,6 +73,21 @@ for command in '"$PROGRAM" c out.hex' '"$PROGRAM" - out.hex < c' 'cat c | "$PROG
   cmp out.hex line.hex
 done
 
+# A fall of exactly 10 and a white of exactly 512 are allowed. The sum stands for the whole report.
+printf '0 0\n900 522\n1023 512\n' > limits.txt
+printf '%s\n' \
+  '0000 0000' '5440 5440' '5840 5840' '5A60 5A60' '5C40 5C40' '5D50 5D50' '5E60 5E60' '5F70 5F70' \
+  '6040 6040' '60C8 60C8' '6150 6150' '61D8 61D8' '6260 6260' '62EA 62EA' '6374 6374' '63FE 63FE' \
+  > old.hex
+expect_exit 0 "$PROGRAM" limits.txt old.hex
+expect_text out 'span 13 (levels 825-899) is off by 0.260 at level 897'
+sha256sum out > sum
+expect_text sum 539396e729e96a75c3f6e156b2fb04d653bc20dd7445a25d8b513c7adfcada90
+printf '%s\n' \
+  '0000 0000' '5420 50C9' '57D0 5488' '59B0 5699' '5BD0 5888' '5CDC 59A3' '5DDC 5ACC' '5ED0 5BE7' \
+  '5FD0 5C88' '604C 5CFC' '60B0 5D70' '6146 5E1E' '61DC 5ECC' '6272 5F7A' '6308 6014' '63FE 6000' \
+  | cmp - old.hex
+
 # A device can be given the registers.
 expect_exit 0 "$PROGRAM" line.txt /dev/null
 expect_exit 0 "$PROGRAM" line.txt /dev/stdout
