@@ -29,7 +29,7 @@ It exits with 0 if the registers were written, 1 if it refused, 2 for bad input 
 ## What's proved
 **The curve.** Every line of the file is blank, a comment or a reading, or else the file is rejected. Each measured level holds just the lowest and highest of its readings, and skipped levels lie on straight lines between them, to a billionth of a code. That assumes that the file doesn't change while it's read, and relies on the standard library to turn digits into numbers.
 
-**The two limits.** A curve is only accepted if no level's lowest reading is more than 10 codes below the highest at any lower level, and its lowest at level 1023 is at least 512. It's only turned away for a dim white if it has one, and doesn't fall. If it's turned away for a fall, the message has two measured levels and their own readings, which are over 10 codes apart, and that's the largest fall, with ties broken as NOTES.md says. This relies on the standard library to give a reading's decimal digits.
+**The two limits.** A curve is only accepted if no level's lowest reading is more than 10 codes below the highest at any lower level, and its lowest at level 1023 is at least 512. If it's turned away for a dim white, it has a reading below 512 there, and doesn't fall. If it's turned away for a fall, the message has two measured levels and their own readings, which are over 10 codes apart, and that's the largest fall, with ties broken as NOTES.md says. This relies on the standard library to give a reading's decimal digits.
 
 **The controller.** Its model gives a knot's output at that knot's level, and the formula in NOTES.md at every other level. Each step there is a 32-bit operation that's then rounded to a half. That this is the same as working in half precision is only tested.
 
@@ -41,14 +41,15 @@ It exits with 0 if the registers were written, 1 if it refused, 2 for bad input 
 
 **A refusal** names the span with the largest error, which is over one code. Its message has that span's true first and last levels, its worst level and that level's error. It saves nothing, and exits with 1, which no other run that gets past its arguments does. The report's spans come from the same proved code, and the list of those to measure again has every span that misses, and no other.
 
-**The save.** All that's ever saved is the exact hex of registers that passed for the curve that you named, and it only goes to the register file that you named. If the curve is a named file, the register file was first seen to be a different one. However the curve is given, any file that it replaces was first seen to be empty or to hold registers, and that's seen again after the verdict, unless the registers go to standard output or standard error. Another program could still change it in the instant after that. Registers that get a passing verdict are always sent to be saved unless that second check fails, and a run that gets past its arguments exits with 0 just when that worked.
+**The save.** All that's ever saved is the exact hex of registers that passed for the curve that you named, and it only goes to the register file that you named. If the curve is a named file, the register file was first seen to be a different one. However the curve is given, any file that's replaced was first seen to be empty or to hold registers. That's seen again after the verdict, unless the registers go to standard output or standard error. Another program could still change it in the instant after that. Registers that get a passing verdict are always sent to be saved unless that second check fails, and a run that gets past its arguments exits with 0 just when the save worked.
 
 **Panics.** The program's own code can only panic if the table formatter returns more lines than it was given rows, if the standard library's decimal for a reading is missing or outside -1 to 1024, or if the count of lines overflows.
 
 ## What's only tested
 - The half-precision arithmetic, against a model in whole numbers and one in Python. Rounding is tried at every half and every tie, and each operation on every two halves from 0 to 1023. Nothing can show that real hardware agrees.
 - That a valid file is accepted, and that a bad line's number is right.
-- That the search finds a fit if its candidates have one. It's compared with a plain search, which lists its own candidates, on short curves both dark and bright, and on three whole gamma curves on each side of the point where they stop fitting. It's also tried on whole curves with a fit hidden in them. That it takes the least squared error is only tested on the short ones.
+- Which problem is reported if there are several, and the messages for a dim white and for a file that won't be replaced.
+- That the search finds a fit if its candidates have one. It's compared with a plain search, which lists its own candidates, on short curves both dark and bright, and on three whole gamma curves on each side of the point where they stop fitting. It's also tried on whole curves with a fit hidden in them, and on dim and falling ones that the command wouldn't accept. That it takes the least squared error is only tested on the short ones.
 - Telling a file that holds registers from one that doesn't, and that no register file is refused by mistake.
 - Printing the report and the refusal: the tables, the marks, the three worst spans, and rounding errors to three places. So is that nothing is saved if the report can't be printed.
 - That a crash, a power cut or a failing disk leaves the old register file or the new one. Each such fault is tried at each file operation.

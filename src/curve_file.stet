@@ -15,16 +15,9 @@ pub fn read(path: Path?) -> Curve {
   claim if succeeds {
     any io.reader_or_stdin(opened) returned input {
       opened == path and every contents: List<u8> {
-        if io.holds(input.name, contents) { is_curve_of(result, lines_of(contents)) }
-      }
-    }
-  }
-
-  claim if succeeds {
-    every io.reader_or_stdin(_) returned input {
-      every contents: List<u8> {
+        lines = lines_of(contents)
         if io.holds(input.name, contents) {
-          holds_up(lines_of(contents)) and is_bright(lines_of(contents))
+          is_curve_of(result, lines) and holds_up(lines) and is_bright(lines)
         }
       }
     }
