@@ -1,16 +1,23 @@
 // The measured curve, and how far an output is from it.
+import big { Integer }
 import ./controller { Level, level_count, top_level }
+import ./digits { exact_digits }
 import ./meaning {
   are_neighbors, is_between, is_straight, is_curve_of, fields_of, is_gap, is_understood,
-  measurement_on, range_at,
+  measurement_on, range_at, count_at, sum_at,
 }
 
 // How far an output may be from the curve, in codes.
 pub const tolerance = 1.0
 
-// A reading is in codes. Noise may take it a little past black or white, but no output code could
+// What the readings are in. Noise may take a code a little past black or white, but no output could
 // be within the tolerance of one that's further out than this.
-type Reading = F64 where -1.0 <= it <= 1024.0
+pub table Unit | highest: F64 | out_of_range: BadLine {
+  codes        | 1024.0       | :reading
+  brightness   | 100000.0     | :brightness
+}
+
+type Reading = F64 where -1.0 <= it <= 100000.0
 
 // The lowest and highest readings at one level, which are the same if it was measured once.
 pub data Target { low: F64, high: F64 }
@@ -30,44 +37,64 @@ pub table BadLine | message: Str {
   fields          | "expected a level and a reading, such as \"512 223.1\""
   level           | "the level has to be a whole number from 0 to 1023"
   reading         | "the reading has to be a number of codes, from -1 to 1024"
+  brightness      | "the reading has to be a number from -1 to 100000"
   ending          | "lines have to end in LF or CR LF, and not in a bare CR"
 }
 
 // A curve needs a reading at each end, since guessing beyond the readings would check nothing.
 pub data MissingEnd { level: Level }
 
+// How many readings a level has, and the sum of their `exact_digits`.
+pub data Total { count: Int, sum: Integer }
+
 // The readings so far, by level.
 pub type Readings {
+  pub readonly unit: Unit,
   pub readonly measured: [Target?; level_count],
+  pub readonly totals: List<Total>,  // Only brightness is averaged, so codes aren't added up.
   pub readonly lines: ProofOnly<List<List<u8>>>,
 }
-  claim every line in @lines { is_understood(line) }
+  claim every line in @lines { is_understood(line, @unit) }
   claim every level in 0..1024 { identical(@measured[level], range_at(@lines, level)) }
   claim every measured in @measured {
-    if measured is some(range) { -1.0 <= range.low <= range.high <= 1024.0 }
+    if measured is some(range) { -1.0 <= range.low <= range.high <= @unit.highest }
   }
 
-pub fn Readings.new() -> Readings {
-  claim result.lines.size == 0
+  claim @totals.size == 1024
+  claim if @unit is :brightness {
+    every level in 0..1024 {
+      @totals[level].count == count_at(@lines, level)
+        and @totals[level].sum.value() == sum_at(@lines, level)
+    }
+  }
 
-  Readings { measured: [none; level_count], lines: proof_only([]) }
+pub fn Readings.new(unit: Unit) -> Readings {
+  claim result.lines.size == 0 and result.unit == unit
+
+  totals = List.filled(level_count, Total { count: 0, sum: Integer.from_int(0) })
+  Readings { unit, measured: [none; level_count], totals, lines: proof_only([]) }
 }
 
 // Reads a line such as "512 223.1" or "512,223.1". A # starts a comment.
 pub fn Readings.add_line(edit self, line: [u8]) {
   claim if succeeds { @lines == old @lines + [line] }
+  claim @unit == old @unit
 
-  if parse_line(line) is some((level, reading)) {
+  if parse_line(line, @unit) is some((level, reading)) {
     earlier = @measured[level] else Target { low: reading, high: reading }
     @measured[level] = Target { low: min(earlier.low, reading), high: max(earlier.high, reading) }
+    if @unit is :brightness {
+      @totals[level].count += 1
+      @totals[level].sum = @totals[level].sum.add(exact_digits(reading))
+    }
   }
 
   @lines = proof_only(@lines + [line])
 }
 
 // Returns none if the line is blank or a comment.
-fn parse_line(line: [u8]) -> (Level, Reading)? fails BadLine {
-  claim if succeeds { is_understood(line) }
+fn parse_line(line: [u8], unit: Unit) -> (Level, Reading)? fails BadLine {
+  claim if succeeds { is_understood(line, unit) }
   claim if succeeds and result is none { measurement_on(line) is none }
   claim if succeeds and result is some((level, reading)) {
     measurement_on(line) is some(said) and said.level == level and identical(said.code, reading)
@@ -80,7 +107,8 @@ fn parse_line(line: [u8]) -> (Level, Reading)? fails BadLine {
 
   (level_text, reading_text) = split_fields(content) else fail BadLine.fields
   level = parse_level(level_text) else fail BadLine.level
-  reading = parse_reading(reading_text) else fail BadLine.reading
+  reading = parse_reading(reading_text) else fail unit.out_of_range
+  if reading > unit.highest { fail unit.out_of_range }
   (level, reading)
 }
 
@@ -107,6 +135,7 @@ fn parse_reading(text: [u8]) -> Reading? { Reading.of(try text.to_float()) }
 
 // Joins the measured levels with straight lines.
 pub fn Readings.curve(self) -> Curve {
+  proved require @unit is :codes
   claim succeeds == (range_at(@lines, 0) is not none and range_at(@lines, 1023) is not none)
   claim if succeeds { is_curve_of(result, @lines) }
 

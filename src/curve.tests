@@ -1,7 +1,8 @@
 import ./controller { Level }
+import ./samples { brightness_of }
 
 fn parse(text: Str) -> Curve {
-  var readings = Readings.new()
+  var readings = Readings.new(:codes)
   for line in text.lines() { readings.add_line(line) }
   readings.curve()
 }
@@ -56,12 +57,29 @@ test "every reading counts, in whatever order" (samples: List<(Level, Sample)>) 
   }
 }
 
-test "no line can crash the reader" (line: List<u8>) {
-  var readings = Readings.new()
+test "no line can crash the reader" (line: List<u8>, unit: Unit) {
+  var readings = Readings.new(unit)
   readings.add_line(line) catch _ {}
 }
 
+type Code = F64 where -1.0 <= it <= 1024.0
+
 // The claims cover the lines that are accepted, so this checks that fair ones are.
-test "any reading in range is accepted, to its last digit" (level: Level, reading: Reading) {
-  expect parse_line("{level}{each(" ", ",", "\t, ")}{reading}") == (level, reading)
+test "any reading in range is accepted, to its last digit" (level: Level, reading: Code) {
+  expect parse_line("{level}{each(" ", ",", "\t, ")}{reading}", :codes) == (level, reading)
+}
+
+test "so is any brightness" (level: Level, reading: Reading) {
+  expect parse_line("{level} {reading}", :brightness) == (level, reading)
+}
+
+test "a brightness is from -1 to 100000" {
+  expect brightness_of("5 {each("nan", "inf", "-1.01", "100000.01", "x")}") fails BadLine.brightness
+  expect brightness_of("5 -1;5 100000").measured[5] == Target { low: -1.0, high: 100000.0 }
+}
+
+test "each level's brightness is added up exactly" {
+  totals = brightness_of("5 0.1;7 9;5 0.2;# 5 1;5 0.2;5 -0.2").totals
+  expect totals[5] == Total { count: 4, sum: exact_digits(0.3) }
+  expect totals[6].count == 0 and totals[7] == Total { count: 1, sum: exact_digits(9.0) }
 }

@@ -1,7 +1,7 @@
 // The file of measurements: reading it, and telling it from the file that's about to be written.
 import io
 import system
-import ./curve { BadLine, Curve, Readings }
+import ./curve { BadLine, Curve, Readings, Unit }
 import ./meaning { holds_up, is_bright, is_curve_of, is_largest_fall, lines_of, range_at }
 import ./plausibility { DimWhite, Fall, has_dim_white, largest_fall }
 
@@ -43,7 +43,7 @@ pub fn read(path: Path?) -> Curve {
   }
 
   var input = io.reader_or_stdin(path)
-  readings = read_lines(edit input)
+  readings = read_lines(edit input, :codes)
   curve = readings.curve()
   if largest_fall(readings) is some(fall) { fail fall }
   if has_dim_white(readings) { fail DimWhite {} }
@@ -51,9 +51,10 @@ pub fn read(path: Path?) -> Curve {
 }
 
 // This splits the lines itself, since a proof can't see what `each_line` reads.
-fn read_lines(edit input: io.Reader) -> Readings {
+fn read_lines(edit input: io.Reader, unit: Unit) -> Readings {
   proved require input.position() == 0 and input.end == system.no_limit
   claim never uses files except [files.read]
+  claim if succeeds { result.unit == unit }
   claim every contents: List<u8> {
     if succeeds and io.holds(old input.name, contents) { result.lines == lines_of(contents) }
   }
@@ -61,7 +62,7 @@ fn read_lines(edit input: io.Reader) -> Readings {
   _ = input.fill(byte_order_mark.size)
   if input.buffered().starts_with(byte_order_mark) { input.skip(byte_order_mark.size) }
 
-  var readings = Readings.new(), line_number = 1
+  var readings = Readings.new(unit), line_number = 1
   loop {
     invariant input.name == old input.name and input.end == system.no_limit
     invariant every contents: List<u8> {

@@ -1,6 +1,6 @@
 // What a file of measurements says, for claims to use. It shares nothing with the code in
 // curve.stet and plausibility.stet that it judges, so keep it that way.
-import ./curve { Curve, Target }
+import ./curve { Curve, Target, Unit }
 import ./plausibility { Fall }
 
 // A file's lines, without the byte-order mark that a spreadsheet may put first.
@@ -11,7 +11,7 @@ pub spec fn lines_of(contents: [u8]) -> [List<u8>] {
 // Whether no line was passed over, each measured level has just the range of its readings, and the
 // other levels lie on straight lines between their measured neighbors.
 pub spec fn is_curve_of(curve: Curve, lines: [List<u8>]) -> Bool {
-  (every line in lines { is_understood(line) })
+  (every line in lines { is_understood(line, :codes) })
     and range_at(lines, 0) is not none
     and range_at(lines, 1023) is not none
     and (every level in 0..1024 {
@@ -77,10 +77,11 @@ pub spec fn fields_of(content: [u8]) -> ([u8], [u8])? {
 pub spec fn is_gap(byte: u8) -> Bool { byte.is_space() or byte == ',' }
 
 // Whether it's just one line, and is blank, a comment, or a measurement that's in range.
-pub spec fn is_understood(line: [u8]) -> Bool {
+pub spec fn is_understood(line: [u8], unit: Unit) -> Bool {
+  highest = if unit is :codes { 1024.0 } else { 100000.0 }
   is_one_line(line)
     and (content_of(line).size == 0
-      or (measurement_on(line) is some(m) and 0 <= m.level <= 1023 and -1.0 <= m.code <= 1024.0))
+      or (measurement_on(line) is some(m) and 0 <= m.level <= 1023 and -1.0 <= m.code <= highest))
 }
 
 // Some programs end a line with a bare CR, so text on both sides of one is really two lines.
@@ -96,6 +97,28 @@ pub spec fn range_at(lines: [List<u8>], level: Int) -> Target? {
   if measured.level != level { return earlier }
   range = earlier else return Target { low: measured.code, high: measured.code }
   Target { low: min(range.low, measured.code), high: max(range.high, measured.code) }
+}
+
+// Returns how many readings the lines have for a level.
+pub spec fn count_at(lines: [List<u8>], level: Int) -> Int {
+  claim result >= 0 and (result == 0) == (range_at(lines, level) is none)
+
+  last = lines.last() else return 0
+  earlier = count_at(lines[..lines.size - 1], level)
+  if measurement_on(last) is some(m) and m.level == level { earlier + 1 } else { earlier }
+}
+
+// Returns the sum of those readings, in units of 1e-400.
+pub spec fn sum_at(lines: [List<u8>], level: Int) -> Int {
+  last = lines.last() else return 0
+  earlier = sum_at(lines[..lines.size - 1], level)
+  measured = measurement_on(last) else return earlier
+  if measured.level == level { earlier + (exact_digits_of(measured.code) else 0) } else { earlier }
+}
+
+pub spec fn exact_digits_of(reading: F64) -> Int? {
+  (digits, exponent) = try reading.decimal_digits()
+  digits * Int(10).power(400 + exponent)
 }
 
 // Falls are worked out from the readings' decimal digits, in units of 1e-15 of a code.
@@ -149,7 +172,7 @@ pub spec fn is_bright(lines: [List<u8>]) -> Bool {
 
 // No reading is lost, however many others its level has, and wherever they are in the file.
 pub proof fn range_holds_reading(lines: [List<u8>], at: Int, measured: Measurement) {
-  require every line in lines { is_understood(line) }
+  require every line in lines { is_understood(line, :codes) }
   require 0 <= at < lines.size and identical(measurement_on(lines[at]), measured)
 
   claim range_at(lines, measured.level) is some(range)
@@ -160,7 +183,7 @@ pub proof fn range_holds_reading(lines: [List<u8>], at: Int, measured: Measureme
 }
 
 proof fn range_is_in_bounds(lines: [List<u8>], level: Int) {
-  require every line in lines { is_understood(line) }
+  require every line in lines { is_understood(line, :codes) }
 
   claim if range_at(lines, level) is some(range) { -1.0 <= range.low <= range.high <= 1024.0 }
 

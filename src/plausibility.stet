@@ -27,6 +27,7 @@ fn in_decimal(reading: F64) -> Codes {
 // Returns the largest fall, if that's over the limit. Of equal falls it takes the one that ends
 // first, and then the one that starts last.
 pub fn largest_fall(readings: Readings) -> Fall? {
+  proved require readings.unit is :codes
   claim if result is none { holds_up(readings.lines) }
   claim if result is some(fall) { is_largest_fall(fall, readings.lines) }
 

@@ -1,5 +1,5 @@
 fn readings_of(lines: [Text]) -> Readings {
-  var readings = Readings.new()
+  var readings = Readings.new(:codes)
   for line in lines { readings.add_line(line) }
   readings
 }

@@ -1,6 +1,6 @@
 // Curves and registers that several modules' tests share.
 import ./controller { Knot, Registers, knot_count, level_count, span_count }
-import ./curve { Curve, Target }
+import ./curve { Curve, Readings, Target }
 
 // The inputs are 0, 64, 128 … 896 and 1023, and each output equals its input.
 pub fn diagonal_registers() -> Registers {
@@ -24,4 +24,11 @@ pub fn curve_of(reading: fn(Int) -> F64) -> Curve {
 pub fn diagonal_curve(moved: [(Int, F64)]) -> Curve {
   offsets = Map.of_pairs(moved)
   curve_of(level => F64(level) + (offsets.get(level) else 0.0))
+}
+
+// Readings of brightness, from lines that are separated by semicolons.
+pub fn brightness_of(text: Str) -> Readings {
+  var readings = Readings.new(:brightness)
+  for line in text.split(';') { readings.add_line(line) }
+  readings
 }
