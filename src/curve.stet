@@ -4,7 +4,7 @@ import ./controller { Level, level_count, top_level }
 import ./digits { exact_digits }
 import ./meaning {
   are_neighbors, is_between, is_straight, is_curve_of, fields_of, is_gap, is_understood,
-  measurement_on, range_at, count_at, sum_at,
+  measurement_on, range_at, count_at, sum_at, has_ends, scaled_above_black,
 }
 
 // How far an output may be from the curve, in codes.
@@ -133,15 +133,32 @@ fn parse_level(text: [u8]) -> Level? { Level.of(try text.to_int()) }
 
 fn parse_reading(text: [u8]) -> Reading? { Reading.of(try text.to_float()) }
 
+pub fn Readings.check_ends(self) fails MissingEnd {
+  claim succeeds == has_ends(@lines)
+
+  for level in [0, top_level] {
+    if @measured[level] is none { fail MissingEnd { level } }
+  }
+}
+
+// Returns the level's average minus black's. It's multiplied by both of their counts, so that it's
+// a whole number.
+pub fn Readings.above_black(self, level: Level) -> Integer {
+  proved require @unit is :brightness
+  claim result.value() == scaled_above_black(@lines, level)
+
+  (black, total) = (@totals[0], @totals[level])
+  total.sum.mul_int(black.count).sub(black.sum.mul_int(total.count))
+}
+
 // Joins the measured levels with straight lines.
 pub fn Readings.curve(self) -> Curve {
   proved require @unit is :codes
   claim succeeds == (range_at(@lines, 0) is not none and range_at(@lines, 1023) is not none)
   claim if succeeds { is_curve_of(result, @lines) }
 
-  black = @measured[0] else fail MissingEnd { level: 0 }
-  if @measured[top_level] is none { fail MissingEnd { level: top_level } }
-
+  @check_ends()
+  black = @measured[0] else never
   var targets = [black; level_count]
   var previous: Level = 0
   for level in 1..level_count {

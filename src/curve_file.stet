@@ -17,7 +17,7 @@ pub fn read(path: Path?) -> Curve {
       opened == path and every contents: List<u8> {
         lines = lines_of(contents)
         if io.holds(input.name, contents) {
-          is_curve_of(result, lines) and holds_up(lines) and is_bright(lines)
+          is_curve_of(result, lines) and holds_up(lines, :codes) and is_bright(lines)
         }
       }
     }
@@ -26,7 +26,7 @@ pub fn read(path: Path?) -> Curve {
   claim if fails Fall(fall) {
     any io.reader_or_stdin(opened) returned input {
       opened == path and every contents: List<u8> {
-        if io.holds(input.name, contents) { is_largest_fall(fall, lines_of(contents)) }
+        if io.holds(input.name, contents) { is_largest_fall(fall, lines_of(contents), :codes) }
       }
     }
   }
@@ -36,7 +36,7 @@ pub fn read(path: Path?) -> Curve {
       opened == path and every contents: List<u8> {
         lines = lines_of(contents)
         if io.holds(input.name, contents) {
-          range_at(lines, 1023) is not none and not is_bright(lines) and holds_up(lines)
+          range_at(lines, 1023) is not none and not is_bright(lines) and holds_up(lines, :codes)
         }
       }
     }

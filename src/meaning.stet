@@ -121,41 +121,61 @@ pub spec fn exact_digits_of(reading: F64) -> Int? {
   digits * Int(10).power(400 + exponent)
 }
 
-// Falls are worked out from the readings' decimal digits, in units of 1e-15 of a code.
+pub spec fn has_ends(lines: [List<u8>]) -> Bool {
+  range_at(lines, 0) is not none and range_at(lines, 1023) is not none
+}
+
+// Returns the level's average minus black's, times both of their counts.
+pub spec fn scaled_above_black(lines: [List<u8>], level: Int) -> Int {
+  sum_at(lines, level) * count_at(lines, 0) - sum_at(lines, 0) * count_at(lines, level)
+}
+
+// Falls are worked out from the readings' decimal digits. For codes, that's in units of 1e-15.
 type Digits = Decimal(15)
 spec fn ten_codes() -> Int { 10_000_000_000_000_000 }
 
-pub spec fn digits_of(code: F64) -> Int? { (try Digits.from_float(code, :floor)).units }
+pub spec fn digits_of(reading: F64, unit: Unit) -> Int? {
+  if unit is :brightness { return exact_digits_of(reading) }
+  (try Digits.from_float(reading, :floor)).units
+}
+
+// Returns ten codes, or a hundredth of white minus black. Two readings are a whole number of units
+// apart, so rounding this down doesn't change which are over it.
+pub spec fn limit_of(lines: [List<u8>], unit: Unit) -> Int {
+  if unit is :codes { return ten_codes() }
+  divisor = 100 * count_at(lines, 0) * count_at(lines, 1023)
+  if divisor > 0 { scaled_above_black(lines, 1023).floor_div(divisor) } else { 0 }
+}
 
 // Returns how far the second level's lowest reading is below the first's highest, if both have one.
-pub spec fn fall_between(lines: [List<u8>], first: Int, second: Int) -> Int? {
-  high = try digits_of((try range_at(lines, first)).high)
-  low = try digits_of((try range_at(lines, second)).low)
+pub spec fn fall_between(lines: [List<u8>], unit: Unit, first: Int, second: Int) -> Int? {
+  high = try digits_of((try range_at(lines, first)).high, unit)
+  low = try digits_of((try range_at(lines, second)).low, unit)
   high - low
 }
 
-// Whether no level has a reading that's more than ten codes below one at a lower level.
-pub spec fn holds_up(lines: [List<u8>]) -> Bool {
+// Whether no level has a reading that's more than the limit below one at a lower level.
+pub spec fn holds_up(lines: [List<u8>], unit: Unit) -> Bool {
   every second in 0..1024 {
     every first in 0..second {
-      if fall_between(lines, first, second) is some(fall) { fall <= ten_codes() }
+      if fall_between(lines, unit, first, second) is some(fall) { fall <= limit_of(lines, unit) }
     }
   }
 }
 
-// Whether both levels have those readings, they fall by more than ten codes, and no other two
+// Whether both levels have those readings, they fall by more than the limit, and no other two
 // levels fall further. Any that fall as far end later, or end there too and start earlier.
-pub spec fn is_largest_fall(fall: Fall, lines: [List<u8>]) -> Bool {
+pub spec fn is_largest_fall(fall: Fall, lines: [List<u8>], unit: Unit) -> Bool {
   start = range_at(lines, fall.first) else return false
   end = range_at(lines, fall.second) else return false
-  depth = fall_between(lines, fall.first, fall.second) else return false
+  depth = fall_between(lines, unit, fall.first, fall.second) else return false
   fall.first < fall.second
     and identical(fall.from, start.high)
     and identical(fall.to, end.low)
-    and depth > ten_codes()
+    and depth > limit_of(lines, unit)
     and every second in 0..1024 {
       every first in 0..second {
-        if fall_between(lines, first, second) is some(other) {
+        if fall_between(lines, unit, first, second) is some(other) {
           other <= depth
             and if other == depth {
               second > fall.second or (second == fall.second and first <= fall.first)
@@ -163,6 +183,24 @@ pub spec fn is_largest_fall(fall: Fall, lines: [List<u8>]) -> Bool {
         }
       }
     }
+}
+
+// Whether the level has two readings that are more than the limit apart.
+pub spec fn disagrees_at(lines: [List<u8>], level: Int) -> Bool {
+  fall_between(lines, :brightness, level, level) is some(gap) and gap > limit_of(lines, :brightness)
+}
+
+pub spec fn has_contrast(lines: [List<u8>]) -> Bool {
+  has_ends(lines) and scaled_above_black(lines, 1023) > 0
+}
+
+pub spec fn agrees_below(lines: [List<u8>], end: Int) -> Bool {
+  every level in 0..end { not disagrees_at(lines, level) }
+}
+
+// Whether readings of brightness are within all their limits.
+pub spec fn is_plausible(lines: [List<u8>]) -> Bool {
+  has_contrast(lines) and agrees_below(lines, 1024) and holds_up(lines, :brightness)
 }
 
 // Whether even the lowest reading at the top level is at least 512.

@@ -1,13 +1,17 @@
 // Turns away readings that no real panel gives.
+import big { Integer }
 import ./controller { Level, top_level }
-import ./curve { Readings }
-import ./meaning { digits_of, fall_between, holds_up, is_bright, is_largest_fall, range_at }
+import ./curve { MissingEnd, Readings, Unit }
+import ./digits { exact_digits }
+import ./meaning {
+  agrees_below, digits_of, disagrees_at, fall_between, has_contrast, has_ends, holds_up, is_bright,
+  is_largest_fall, is_plausible, limit_of, range_at,
+}
 
 // Falls are worked out in decimal, since in floats 16.1 - 6.1 is more than 10.
 type Digits = Decimal(15)
-type Codes = Digits where -1 <= it <= 1024
 
-const max_fall: Codes = 10
+const max_fall: Digits = 10
 pub const min_white = 512.0
 
 // The highest reading at the first level, and the lowest at the second.
@@ -15,24 +19,49 @@ pub data Fall { first: Level, second: Level, from: F64, to: F64 }
 
 pub data DimWhite {}
 
-// Returns the digits that the reading prints as. One that has more than fifteen places is too small
-// to fall from, and rounding it down never moves a fall to it across the limit.
-fn in_decimal(reading: F64) -> Codes {
-  claim digits_of(reading) == result.units
+// White isn't above black.
+pub data NoContrast {}
 
+pub data Disagreement { level: Level }
+
+// Returns the digits that the reading prints as. A code that has more than fifteen places is too
+// small to fall from, and rounding it down never moves a fall to it across the limit.
+fn in_decimal(reading: F64, unit: Unit) -> Integer {
+  claim digits_of(reading, unit) == result.value()
+
+  if unit is :brightness { return exact_digits(reading) }
   digits = Digits.from_float(reading, :floor) else panic("a reading is finite")
-  Codes.of(digits) else panic("a reading is from -1 to 1024")
+  Integer.from_int(digits.units)
+}
+
+// Returns how far readings may fall, in the units of `in_decimal`.
+fn limit(readings: Readings) -> Integer {
+  proved require readings.unit is :codes or has_ends(readings.lines)
+  claim result.value() == limit_of(readings.lines, readings.unit)
+
+  if readings.unit is :codes { return Integer.from_int(max_fall.units) }
+  (black, white) = (readings.totals[0], readings.totals[top_level])
+  divisor = Integer.from_int(100).mul_int(black.count).mul_int(white.count)
+  divide_down(readings.above_black(top_level), divisor)
+}
+
+fn divide_down(number: Integer, divisor: Integer) -> Integer {
+  proved require divisor.value() > 0
+  claim result.value() == number.value().floor_div(divisor.value())
+
+  (number.div_rem_floor(divisor) else never).quotient
 }
 
 // Returns the largest fall, if that's over the limit. Of equal falls it takes the one that ends
 // first, and then the one that starts last.
 pub fn largest_fall(readings: Readings) -> Fall? {
-  proved require readings.unit is :codes
-  claim if result is none { holds_up(readings.lines) }
-  claim if result is some(fall) { is_largest_fall(fall, readings.lines) }
+  proved require readings.unit is :codes or has_ends(readings.lines)
+  claim if result is none { holds_up(readings.lines, readings.unit) }
+  claim if result is some(fall) { is_largest_fall(fall, readings.lines, readings.unit) }
 
   spec lines = readings.lines
-  var peak: (Level, F64)? = none, largest: Fall? = none, depth = max_fall.units
+  unit = readings.unit
+  var peak: (Level, F64)? = none, largest: Fall? = none, depth = limit(readings)
   for level, measured in readings.measured {
     // The peak is the last of the highest readings so far.
     invariant if peak is none {
@@ -43,30 +72,30 @@ pub fn largest_fall(readings: Readings) -> Fall? {
       first < level
         and range_at(lines, first) is some(top)
         and identical(top.high, from)
-        and digits_of(from) is some(highest)
+        and digits_of(from, unit) is some(highest)
         and every done in 0..level {
-          if range_at(lines, done) is some(other) and digits_of(other.high) is some(high) {
+          if range_at(lines, done) is some(other) and digits_of(other.high, unit) is some(high) {
             high <= highest and (high < highest or done <= first)
           }
         }
     }
 
-    invariant if largest is none { depth == max_fall.units }
+    invariant if largest is none { depth.value() == limit_of(lines, unit) }
     invariant if largest is some(fall) {
       fall.first < fall.second < level
-        and depth > max_fall.units
+        and depth.value() > limit_of(lines, unit)
         and range_at(lines, fall.first) is some(start)
         and identical(fall.from, start.high)
         and range_at(lines, fall.second) is some(end)
         and identical(fall.to, end.low)
-        and fall_between(lines, fall.first, fall.second) == depth
+        and fall_between(lines, unit, fall.first, fall.second) == depth.value()
     }
 
     invariant every second in 0..level {
       every first in 0..second {
-        if fall_between(lines, first, second) is some(other) {
-          other <= depth
-            and if other == depth and largest is some(fall) {
+        if fall_between(lines, unit, first, second) is some(other) {
+          other <= depth.value()
+            and if other == depth.value() and largest is some(fall) {
               second > fall.second or (second == fall.second and first <= fall.first)
             }
         }
@@ -74,14 +103,14 @@ pub fn largest_fall(readings: Readings) -> Fall? {
     }
 
     range = measured else continue
-    (low, high) = (in_decimal(range.low), in_decimal(range.high))
+    (low, high) = (in_decimal(range.low, unit), in_decimal(range.high, unit))
     if peak is some((first, from)) {
-      drop = in_decimal(from).units - low.units
-      if drop > depth {
+      drop = in_decimal(from, unit).sub(low)
+      if drop.compare(depth) > 0 {
         (largest, depth) = (Fall { first, second: level, from, to: range.low }, drop)
       }
 
-      if high < in_decimal(from) { continue }
+      if high.compare(in_decimal(from, unit)) < 0 { continue }
     }
 
     peak = (level, range.high)
@@ -95,4 +124,35 @@ pub fn has_dim_white(readings: Readings) -> Bool {
   claim if range_at(readings.lines, 1023) is not none { result == not is_bright(readings.lines) }
 
   readings.measured[top_level] is some(white) and white.low < min_white
+}
+
+// Fails with the first thing that's wrong with readings of brightness.
+pub fn check_brightness(readings: Readings) fails MissingEnd | NoContrast | Disagreement | Fall {
+  spec lines = readings.lines
+
+  proved require readings.unit is :brightness
+  claim succeeds == is_plausible(lines)
+  claim (fails MissingEnd(_)) == not has_ends(lines)
+  claim (fails NoContrast(_)) == (has_ends(lines) and not has_contrast(lines))
+  claim if fails Disagreement { level } {
+    disagrees_at(lines, level) and agrees_below(lines, level)
+  }
+
+  claim if fails Fall(fall) {
+    agrees_below(lines, 1024) and is_largest_fall(fall, lines, :brightness)
+  }
+
+  readings.check_ends()
+  if readings.above_black(top_level).compare(Integer.from_int(0)) <= 0 { fail NoContrast {} }
+
+  allowed = limit(readings)
+  for level, measured in readings.measured {
+    invariant agrees_below(lines, level)
+
+    range = measured else continue
+    gap = exact_digits(range.high).sub(exact_digits(range.low))
+    if gap.compare(allowed) > 0 { fail Disagreement { level } }
+  }
+
+  if largest_fall(readings) is some(fall) { fail fall }
 }

@@ -1,3 +1,5 @@
+import ./samples { brightness_of }
+
 fn readings_of(lines: [Text]) -> Readings {
   var readings = Readings.new(:codes)
   for line in lines { readings.add_line(line) }
@@ -60,4 +62,41 @@ test "the fall is the one that comparing every two lines finds" (
 test "white is dim just when one of its own readings is below 512" (whites: List<Step>) {
   lines = ["1022 0"] + whites.map(step => "1023 {thousandths(511_999 + step)}")
   expect has_dim_white(readings_of(lines)) == whites.has(0)
+}
+
+fn problem_with(text: Str) -> Text {
+  readings = brightness_of(text) catch _ { return "bad line" }
+  check_brightness(readings) catch e {
+    return match e {
+      MissingEnd(end) => "no {end.level}"
+      NoContrast(_) => "no contrast"
+      Disagreement(found) => "disagree at {found.level}"
+      Fall(fall) => "{fall.first} to {fall.second}"
+    }
+  }
+
+  "fine"
+}
+
+test problem_with {
+  "5 1;5 9"                                      => "no 0"
+  "0 1;0 9"                                      => "no 1023"
+  "0 5;1023 4"                                   => "no contrast"
+  "0 0.15;1023 0.1;1023 0.2"                     => "no contrast"  // In floats, white is higher.
+  "0 -1;1023 -0.999"                             => "fine"
+  "0 0;1023 5e-324"                              => "fine"
+  "0 0;5 15.1;5 16.1;1023 100"                   => "fine"
+  "0 0;5 15.1;5 15.6;5 16.100000000001;1023 100" => "disagree at 5"
+  "0 0;9 50;9 52;7 60;7 62;6 70;1023 100"        => "disagree at 7"
+  "0 0;1023 99.5;1023 100.5"                     => "fine"  // The limit comes from the averages.
+  "0 0;1023 99.5;1023 100.5;1023 99.99"          => "disagree at 1023"
+  "0 -0.5;0 0.5;1023 100"                        => "fine"
+  "0 -0.5;0 0.5;0 0.01;1023 100"                 => "disagree at 0"
+  "0 0;5 16.1;6 15.1;1023 100"                   => "fine"
+  "0 1e-300;5 16.1;6 15.1;1023 100"              => "5 to 6"
+  "0 0;5 30;5 31;6 29.9;6 30.9;1023 100"         => "5 to 6"  // The averages only fall by 0.1.
+  "0 0;5 5e4;6 4.9e4;1023 1e5"                   => "fine"
+  "0 0;5 5e-20;6 4.9e-20;1023 1e-19"             => "fine"
+  "0 0;5 5e-20;6 4.89e-20;1023 1e-19"            => "5 to 6"
+  "0 0;5 101.1;1023 100"                         => "5 to 1023"
 }
