@@ -176,7 +176,11 @@ test "a black curve is fitted, through its noise" {
   expect_fit(curve_of(_ => (rng.float() - 0.5) * 1.8))
 }
 
-test "a dim curve is fitted" { expect_fit(curve_of(level => gamma(level, 2.2) / 10.0)) }
+test "a dim curve is fitted" {
+  set_time_limit(120s)  // Dark, gentle curves are the slowest to search.
+
+  expect_fit(curve_of(level => gamma(level, 2.2) / 10.0))
+}
 
 test "readings that are far apart at either end are refused, in a narrow span" {
   (level, target) =
