@@ -31,7 +31,12 @@ pub inline fn Target.accepts(self, output: F32) -> Bool { @error(output) <= tole
 
 pub fn Target.middle(self) -> F64 { (@low + @high) / 2.0 }
 
-pub data Curve { targets: [Target; level_count] }
+// What the knots are fitted to.
+pub data Curve {
+  targets: [Target; level_count],
+  // If the targets are a correction, this says which of the panel's levels were measured.
+  corrected_from: [Bool; level_count]? = none,
+}
 
 pub table BadLine | message: Str {
   fields          | "expected a level and a reading, such as \"512 223.1\""
@@ -155,7 +160,9 @@ pub fn Readings.above_black(self, level: Level) -> Integer {
 pub fn Readings.curve(self) -> Curve {
   proved require @unit is :codes
   claim succeeds == (range_at(@lines, 0) is not none and range_at(@lines, 1023) is not none)
-  claim if succeeds { is_curve_of(result, @lines) }
+  claim if succeeds {
+    is_curve_of(result, @lines) and result.corrected_from is none
+  }
 
   @check_ends()
   black = @measured[0] else never
