@@ -155,12 +155,12 @@ fn run(options: Options) fails Failure {
   }
 
   // What the technician reads is the refusal's own span, levels and error.
-  claim every verdict.approve(_, _) failed refusal {
+  claim every verdict.approve(_, judged) failed refusal {
     span = refusal.span
     name = "span {span.index} (levels {span.first}-{span.last})"
     miss = "is off by {report.error_text(span.error)} at level {span.worst_level}"
     fails Failure { exit: :refused, message }
-      and message == "no registers were written: {name} {miss}"
+      and message == "no registers were written: {name} {miss}{report.readings_text(span, judged)}"
   }
 
   (origin, curve) = read_curve(options.curve)
@@ -169,7 +169,7 @@ fn run(options: Options) fails Failure {
   registers = search.propose(curve)
   print_report(registers, curve)
   approved = verdict.approve(registers, curve) catch refusal {
-    message = "no registers were written: {report.describe(refusal.span)}"
+    message = "no registers were written: {report.describe(refusal.span, curve)}"
     fail Failure { exit: :refused, message }
   }
 

@@ -1,6 +1,6 @@
 // What the technician reads: every level's error, every span's, and where to measure again.
 import unicode
-import ./controller { Registers, level_count }
+import ./controller { Level, Registers, level_count, top_level }
 import ./curve { Curve, Target, tolerance }
 import ./spans { Span, all_spans, error_at }
 
@@ -34,7 +34,8 @@ pub fn text(registers: Registers, curve: Curve, has_styles: Bool) -> Text {
   worst = worst_spans(all)
   highlighted = worst.map(span => span.index)
 
-  var by_level: List<Row> = [Row { cells: ["level", "span", "measured", "output", "error"] }]
+  heading = if curve.corrected_from is none { "measured" } else { "wanted" }
+  var by_level: List<Row> = [Row { cells: ["level", "span", heading, "output", "error"] }]
   for level in 0..level_count {
     index = registers.span_of(level)
     error = error_at(registers, curve, level)
@@ -54,10 +55,11 @@ pub fn text(registers: Registers, curve: Curve, has_styles: Bool) -> Text {
     })
   }
 
-  [format_rows(by_level, has_styles), format_rows(by_span, has_styles), summary(worst)].join("\n")
+  ending = summary(worst, curve)
+  [format_rows(by_level, has_styles), format_rows(by_span, has_styles), ending].join("\n")
 }
 
-fn summary(worst: [Span]) -> Text {
+fn summary(worst: [Span], curve: Curve) -> Text {
   first = worst.first() else return "Every level matches the curve exactly.\n"
   var lines = if first.error > tolerance {
     "Not every level is within one code. Measure these spans again:\n"
@@ -65,13 +67,37 @@ fn summary(worst: [Span]) -> Text {
     "Every level is within one code. The worst spans are:\n"
   }
 
-  for span in worst { lines.add("  {describe(span)}\n") }
+  for span in worst { lines.add("  {describe(span, curve)}\n") }
   lines
 }
 
-pub fn describe(span: Span) -> Text {
+pub fn describe(span: Span, curve: Curve) -> Text {
   name = "span {span.index} (levels {span.first}-{span.last})"
-  "{name} is off by {error_text(span.error)} at level {span.worst_level}"
+  miss = "is off by {error_text(span.error)} at level {span.worst_level}"
+  "{name} {miss}{readings_text(span, curve)}"
+}
+
+// A correction's levels aren't the ones that were measured, so this says which to take again.
+pub fn readings_text(span: Span, curve: Curve) -> Text {
+  claim if curve.corrected_from is none { result == "" }
+
+  measured = curve.corrected_from else return ""
+  (from, to) = levels_around(measured, curve.targets[span.first].low, curve.targets[span.last].high)
+  "; readings {from}-{to}"
+}
+
+// Returns the highest measured level at or below `low`, and the lowest at or above `high`. Both
+// ends are always measured, and a correction never passes them.
+fn levels_around(measured: [Bool; level_count], low: F64, high: F64) -> (Level, Level) {
+  claim result.0 == 0 or (measured[result.0] and F64(result.0) <= low)
+  claim every level in result.0 + 1..1024 { not (measured[level] and F64(level) <= low) }
+  claim result.1 == 1023 or (measured[result.1] and F64(result.1) >= high)
+  claim every level in 0..result.1 { not (measured[level] and F64(level) >= high) }
+
+  var from: Level = top_level, to: Level = 0
+  while from > 0 and not (measured[from] and F64(from) <= low) { from -= 1 }
+  while to < top_level and not (measured[to] and F64(to) >= high) { to += 1 }
+  (from, to)
 }
 
 fn target_text(target: Target) -> Text {

@@ -58,6 +58,23 @@ test "repeated readings show as a range" {
 
 test "a refusal gives its span's levels" {
   curve = diagonal_curve([(1023, -1.5)])
-  expect describe(span_around(diagonal_registers(), curve, 1023))
+  expect describe(span_around(diagonal_registers(), curve, 1023), curve)
     == "span 14 (levels 896-1023) is off by 1.500 at level 1023"
+}
+
+test "a correction is headed wanted, and each span ends with the readings to take again" {
+  var measured = [false; level_count]
+  for level in [0, 63, 64, 65, 126, 127, 128, 1023] { measured[level] = true }
+  moved = [(0, 0.125), (63, 0.001), (70, 0.5), (128, -0.25)]
+  curve = Curve { ..diagonal_curve(moved), corrected_from: measured }
+
+  report = text(diagonal_registers(), curve, has_styles: false)
+  expect report.starts_with("level  span    wanted    output  error\n")
+  expect report.ends_with("""
+    Every level is within one code. The worst spans are:
+      span 1 (levels 64-127) is off by 0.500 at level 70; readings 64-127
+      span 2 (levels 128-191) is off by 0.250 at level 128; readings 127-1023
+      span 0 (levels 0-63) is off by 0.125 at level 0; readings 0-64
+
+    """)
 }
