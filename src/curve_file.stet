@@ -1,18 +1,27 @@
 // The file of measurements: reading it, and telling it from the file that's about to be written.
 import io
 import system
+import ./correction { correction, is_correction, is_rising }
 import ./curve { BadLine, Curve, Readings, Unit }
-import ./meaning { holds_up, is_bright, is_curve_of, is_largest_fall, lines_of, range_at }
-import ./plausibility { DimWhite, Fall, has_dim_white, largest_fall }
+import ./meaning {
+  agrees_below, disagrees_at, has_contrast, has_ends, holds_up, is_bright, is_curve_of,
+  is_largest_fall, is_plausible, lines_of, range_at,
+}
+import ./plausibility {
+  DimWhite, Disagreement, Fall, NoContrast, check_brightness, has_dim_white, largest_fall,
+}
+import ./shades { Gamma, shades_of }
 
 pub data BadFile { line_number: Int, problem: BadLine }
 
 const byte_order_mark: [u8; 3] = [0xEF, 0xBB, 0xBF]
 
-// Reads standard input if there's no path.
-pub fn read(path: Path?) -> Curve {
+// Returns the measured curve, or with a gamma, the correction that brings the panel to it. Reads
+// standard input if there's no path.
+pub fn read(path: Path?, gamma: Gamma?) -> Curve {
   claim never uses files except [files.read]
-  claim if succeeds {
+  claim if succeeds { (result.corrected_from is none) == (gamma is none) }
+  claim if succeeds and gamma is none {
     any io.reader_or_stdin(opened) returned input {
       opened == path and every contents: List<u8> {
         lines = lines_of(contents)
@@ -23,16 +32,50 @@ pub fn read(path: Path?) -> Curve {
     }
   }
 
+  claim if succeeds and gamma is some(target) {
+    is_rising(result) and any shades_of(readings, used) returned shades {
+      identical(used, target)
+        and is_correction(result, shades)
+        and any io.reader_or_stdin(opened) returned input {
+          opened == path and every contents: List<u8> {
+            lines = lines_of(contents)
+            if io.holds(input.name, contents) { readings.lines == lines and is_plausible(lines) }
+          }
+        }
+    }
+  }
+
+  claim if fails NoContrast(_) {
+    gamma is not none and any io.reader_or_stdin(opened) returned input {
+      opened == path and every contents: List<u8> {
+        lines = lines_of(contents)
+        if io.holds(input.name, contents) { has_ends(lines) and not has_contrast(lines) }
+      }
+    }
+  }
+
+  claim if fails Disagreement { level } {
+    gamma is not none and any io.reader_or_stdin(opened) returned input {
+      opened == path and every contents: List<u8> {
+        lines = lines_of(contents)
+        if io.holds(input.name, contents) {
+          disagrees_at(lines, level) and agrees_below(lines, level)
+        }
+      }
+    }
+  }
+
   claim if fails Fall(fall) {
+    unit: Unit = if gamma is none { :codes } else { :brightness }
     any io.reader_or_stdin(opened) returned input {
       opened == path and every contents: List<u8> {
-        if io.holds(input.name, contents) { is_largest_fall(fall, lines_of(contents), :codes) }
+        if io.holds(input.name, contents) { is_largest_fall(fall, lines_of(contents), unit) }
       }
     }
   }
 
   claim if fails DimWhite(_) {
-    any io.reader_or_stdin(opened) returned input {
+    gamma is none and any io.reader_or_stdin(opened) returned input {
       opened == path and every contents: List<u8> {
         lines = lines_of(contents)
         if io.holds(input.name, contents) {
@@ -43,6 +86,12 @@ pub fn read(path: Path?) -> Curve {
   }
 
   var input = io.reader_or_stdin(path)
+  if gamma is some(target) {
+    brightness = read_lines(edit input, :brightness)
+    check_brightness(brightness)
+    return correction(shades_of(brightness, target))
+  }
+
   readings = read_lines(edit input, :codes)
   curve = readings.curve()
   if largest_fall(readings) is some(fall) { fail fall }

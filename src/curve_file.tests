@@ -5,7 +5,7 @@ with Fs, Disk, FileInfo, FileControl = FakeDisk.new(), Stdin = FakeStdin.new([])
 
 fn read_file(contents: [u8]) -> Curve {
   Fs.files["curve"] = copy contents
-  read("curve")
+  read("curve", gamma: none)
 }
 
 test "a byte-order mark, CR LF and a missing last line feed change nothing" {
@@ -31,7 +31,7 @@ test "input that arrives in two pieces is read whole, wherever it's cut" {
   cut = each(1..contents.size)
   Stdin.input = copy contents[..cut]
   Stdin.after(1s, contents[cut..])
-  expect read(none) == read_file(contents)
+  expect read(none, gamma: none) == read_file(contents)
 }
 
 test "a comment doesn't swallow readings whose lines end in a bare CR" {

@@ -1,7 +1,7 @@
-// gamma-knots CURVE REGISTERS
+// gamma-knots [--gamma G] CURVE REGISTERS
 //
 // Reads a measured curve, fits the knots, prints their errors, and writes the register file if
-// they're approved.
+// they're approved. With --gamma, they're fitted to the correction for a panel's brightness.
 must only panic explicitly
 
 import cli
@@ -12,19 +12,23 @@ import ./controller { Registers }
 import ./curve { Curve, MissingEnd }
 import ./curve_file { BadFile }
 import ./image
-import ./plausibility { DimWhite, Fall, min_white }
+import ./plausibility { DimWhite, Disagreement, Fall, NoContrast, min_white }
 import ./register_file
 import ./report
 import ./search
+import ./shades { Gamma }
 import ./verdict
 
-// All that's ever saved is the hex of registers that were approved for the curve that was named.
+// All that's ever saved is the hex of registers that were approved for the curve and the gamma
+// that were named.
 claim before io.save(_, contents, _) {
   any cli.read<Options>(_, _, _, _, _) returned options {
-    any curve_file.read(source) returned measured {
-      source == options.curve.path() and any verdict.approve(registers, checked) returned _ {
-        identical(checked, measured) and image.holds(contents, registers)
-      }
+    any curve_file.read(source, gamma) returned measured {
+      source == options.curve.path()
+        and identical(gamma, options.gamma)
+        and any verdict.approve(registers, checked) returned _ {
+          identical(checked, measured) and image.holds(contents, registers)
+        }
     }
   }
 }
@@ -57,8 +61,10 @@ claim before io.save(path, _, _) {
 // A refusal is about the curve that was named, just as an approval is.
 claim before verdict.approve(_, curve) {
   any cli.read<Options>(_, _, _, _, _) returned options {
-    any curve_file.read(source) returned measured {
-      source == options.curve.path() and identical(curve, measured)
+    any curve_file.read(source, gamma) returned measured {
+      source == options.curve.path()
+        and identical(gamma, options.gamma)
+        and identical(curve, measured)
     }
   }
 }
@@ -84,9 +90,13 @@ data Options {
   // lines of a level (0 to 1023) and its reading in codes; - is standard input
   curve: cli.FileOrDash,
   registers: cli.File,  // where to write the hex, if every level is within one code
+  // calibrate to this gamma (1 to 3), from readings of the panel's brightness
+  gamma: Gamma?,
 }
 
-Options is cli.Cli { curve as "CURVE", registers as "REGISTERS" }
+Options is cli.Cli {
+  curve as "CURVE", registers as "REGISTERS", gamma as "--gamma G"
+}
 
 table Exit    | code: u8 {
   refused     | 1
@@ -97,11 +107,13 @@ table Exit    | code: u8 {
 data Failure { exit: Exit, message: Text }
 
 // Returns the file that the curve is in, if that's known, and the curve.
-fn read_curve(file: cli.FileOrDash) -> (io.Stat?, Curve) fails Failure {
-  (curve_file.origin(file.path()), curve_file.read(file.path())) catch e {
+fn read_curve(file: cli.FileOrDash, gamma: Gamma?) -> (io.Stat?, Curve) fails Failure {
+  (curve_file.origin(file.path()), curve_file.read(file.path(), gamma)) catch e {
     message = match e {
       BadFile(bad) => "line {bad.line_number}: {bad.problem.message}"
       MissingEnd(end) => "the curve has no reading for level {end.level}"
+      NoContrast(_) => "white isn't above black"
+      Disagreement(found) => "the readings at level {found.level} disagree"
       Fall(fall) => {
         levels = "from level {fall.first} to level {fall.second}"
         (from, to) = (fall.from.without_exponent(), fall.to.without_exponent())
@@ -145,7 +157,7 @@ fn print_report(registers: Registers, curve: Curve) fails Failure {
 
 fn run(options: Options) fails Failure {
   // The message has the fall's own levels and readings.
-  claim every curve_file.read(_) failed problem {
+  claim every curve_file.read(_, _) failed problem {
     if problem is Fall(fall) {
       levels = "from level {fall.first} to level {fall.second}"
       (from, to) = (fall.from.without_exponent(), fall.to.without_exponent())
@@ -163,7 +175,7 @@ fn run(options: Options) fails Failure {
       and message == "no registers were written: {name} {miss}{report.readings_text(span, judged)}"
   }
 
-  (origin, curve) = read_curve(options.curve)
+  (origin, curve) = read_curve(options.curve, options.gamma)
   check_register_file(origin, options.registers)
 
   registers = search.propose(curve)

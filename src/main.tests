@@ -1,4 +1,6 @@
 // These tests run the real main on a simulated machine.
+import codec
+import sha256
 import sim
 import server/scenarios {
   CommandResult, check_all_or_nothing, read_file, run_command, start_command, write_file,
@@ -184,12 +186,12 @@ test "another panel's measurements aren't replaced" with scenarios {
 }
 
 // Whatever the register file is, it's the curve that's reported, and no file is made or changed.
-fn expect_bad_curve(curve: Str, message: Str) {
+fn expect_bad_curve(curve: Str, message: Str, options: Str = "") {
   (source, output) = (each("c.txt", "-"), each("out.hex", "old.hex", "good", "c.txt"))
   with_tool(() => {
     write_file("c.txt", curve)
     before = read_file("./{output}")
-    expect run_command("{source} {output}", input: curve) == failure(2, message)
+    expect run_command("{options}{source} {output}", input: curve) == failure(2, message)
     expect read_file("./{output}") == before
   })
 }
@@ -262,5 +264,129 @@ test "a reader that goes away doesn't change the verdict" with scenarios {
     process.close_output()
     expect process.wait_for_exit(1m) == exit_code
     expect (read_file("new.hex") is not none) == (exit_code == 0)
+  })
+}
+
+const brightness: [u8] = embed "../examples/brightness.txt"
+
+// The sum stands for a whole report.
+fn sum_of(report: Str) -> Text { codec.hex(sha256.sha256(report)) }
+
+test "the calibration in README.md gives what it shows" with scenarios {
+  set_time_limit(120s)
+
+  with_tool(() => {
+    write_file("panel.txt", brightness)
+    written = run_command("--gamma 2.2 panel.txt panel.hex")
+    expect written.exit_code == 0 and written.stderr == ""
+    expect written.stdout.ends_with("""
+      Every level is within one code. The worst spans are:
+        span 10 (levels 740-799) is off by 0.319 at level 751; readings 704-768
+        span 9 (levels 676-739) is off by 0.314 at level 722; readings 640-704
+        span 14 (levels 969-1023) is off by 0.297 at level 1002; readings 896-1023
+
+      """)
+
+    expect sum_of(written.stdout)
+      == "029db1a5acbd1b6271bbae9f93e6767384b27e06061e39906faea33130b7aece"
+    expect (read_file("panel.hex") else "").ends_with("63FE 63FE\n")
+  })
+}
+
+test "straight registers are made as README.md says" with scenarios {
+  set_time_limit(120s)
+
+  with_tool(() => {
+    written = run_command("- straight.hex", input: "0 0\n1023 1023\n")
+    expect written.exit_code == 0
+    expect written.stdout.ends_with("Every level matches the curve exactly.\n")
+  })
+}
+
+test "a panel with a crushed black, a dip and a clipped white is calibrated" with scenarios {
+  set_time_limit(120s)
+
+  input = "0,2\n32,1.5\n64,2\n300,182\n320,162\n700,972\n700,992\n960,2002\n1023,2002\n"
+  with_tool(() => {
+    written = run_command("--gamma 2 - old.hex", input)
+    expect written.exit_code == 0
+    expect sum_of(written.stdout)
+      == "b7d8949385c0cd117f108a37ccf5cabbd9d6d12becd896949cc44b5999db9d7d"
+    expect (read_file("old.hex") else "").ends_with("63FE 6380\n")
+  })
+}
+
+test "neither white nor the correction has to reach 512" with scenarios {
+  set_time_limit(120s)
+
+  with_tool(() => {
+    expect run_command("--gamma 1 - new.hex", input: "0 0\n500 0.5\n1023 0.5\n").exit_code == 0
+    expect (read_file("new.hex") else "").ends_with("63FE 5FD0\n")
+  })
+}
+
+// Its top half zigzags too much for sixteen knots.
+const zigzag = """
+  0 0.2;24 0.36;48 0.8;72 1.49;96 2.43;120 3.61;144 5.02;168 6.66
+  192 8.53;216 10.62;240 12.93;264 15.45;288 18.19;312 21.15;336 24.32;360 27.69
+  384 31.28;408 35.08;432 39.08;456 43.28;480 47.69;504 53.49;528 57.12;552 63.42
+  576 67.35;600 74.15;624 78.38;648 85.68;672 90.21;696 97.99;720 102.81;744 111.09
+  768 116.2;792 124.96;816 130.36;840 139.6;864 145.29;888 155.01;912 160.99;936 171.19
+  960 177.45;984 188.12;1008 194.66;1023 200.2
+  """
+
+test "a refused calibration names the readings to take again, and writes nothing" with scenarios {
+  set_time_limit(120s)
+
+  with_tool(() => {
+    write_file("c.txt", zigzag.replace(";", "\n"))
+    refused = run_command("--gamma 2.4 c.txt old.hex")
+    miss = "span 14 (levels 972-1023) is off by 5.641 at level 997; readings 936-1023"
+    expect refused.exit_code == 1
+    expect refused.stderr == "gamma-knots: no registers were written: {miss}\n"
+    expect sum_of(refused.stdout)
+      == "cb4e9b7fb1723db97a6a69f1d81debae4cf3dd69cfb7dd5f1530bc36f54a659e"
+    expect read_file("old.hex") == old_registers
+  })
+}
+
+test "a calibration only replaces registers" with scenarios {
+  other = "0 0.1\n512 26.3\n1023 118.9\n"
+  with_tool(() => {
+    write_file("panel.txt", brightness)
+    write_file("other.txt", other)
+    expect run_command("--gamma 2.2 panel.txt other.txt")
+      == failure(2, "other.txt isn't a register file, so it won't be replaced")
+    expect run_command("--gamma 2.2 other.txt other.txt")
+      == failure(2, "the registers would overwrite the curve")
+    expect read_file("other.txt") == other
+  })
+}
+
+test "only the first thing that's wrong with the brightness is reported" with scenarios {
+  (curve, message) = each(
+    ("0 5\n0 9\n7 100001\n", "line 3: the reading has to be a number from -1 to 100000"),
+    ("0 5\n0 9\n7 1\n", "the curve has no reading for level 1023"),
+    ("0 0.5\n512 30\n512 20\n1023 0.75\n1023 0.25\n", "white isn't above black"),
+    (
+      "0 0.5\n768 64\n768 66\n256 30\n512 22\n512 23.125\n1023 100.5\n",
+      "the readings at level 512 disagree",
+    ),
+    (
+      "0 20\n128 22.5\n192 22\n256 21.375\n1023 120\n",
+      "the curve falls from level 128 to level 256: it reads 22.5 and then 21.375",
+    ),
+  )
+
+  expect_bad_curve(curve, message, options: "--gamma {each("2.2", "3")} ")
+}
+
+test "a gamma is a number from 1 to 3" with scenarios {
+  gamma = each("22", "0.999", "3.001", "-2", "nan", "inf", "2,2", "x")
+  with_tool(() => {
+    result = run_command("--gamma {gamma} - new.hex", input: "0 0\n512 223\n1023 1023\n")
+    expect result.exit_code == 2 and result.stdout == ""
+    expect result.stderr.lines()[0].contains("--gamma")
+    expect read_file("new.hex") is none
   })
 }
