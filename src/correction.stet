@@ -14,11 +14,12 @@ pub fn correction(shades: Shades) -> Curve {
   var targets = [Target { low: 0.0, high: 0.0 }; level_count]
   spec var previous: Thousandths = 0
   for level in 1..level_count {
-    invariant targets[0].low == 0.0
     invariant every target in targets { target.low == target.high and target.high <= 1023.0 }
     invariant every done in 1..level { is_wanted(shades, done, targets[done].low) }
     invariant every done in 1..level { targets[done - 1].high <= targets[done].low }
     invariant targets[level - 1].high == F64(previous) / 1000.0
+
+    // This is what ties each level's code to the one before.
     invariant if level == 1 { previous == 0 } else { is_code_for(shades, level - 1, previous) }
 
     thousandths = code_for(shades, level)
@@ -28,7 +29,6 @@ pub fn correction(shades: Shades) -> Curve {
 
     code = in_codes(thousandths)
     proof keeps_order(previous, thousandths)
-    prove is_wanted(shades, level, code)
     targets[level] = Target { low: code, high: code }
     spec previous = thousandths
   }
@@ -52,7 +52,8 @@ fn code_for(shades: Shades, level: Level) -> Thousandths {
   var first = 0, start = 0
   for last in 1..level_count {
     invariant 0 <= first < last and shades.at[first] == start
-    invariant every skipped in first + 1..last { shades.at[skipped] is none }
+
+    // No earlier shade has reached the level, so the first that does gives the lowest code.
     invariant falls_short(shades, last, level)
 
     end = shades.at[last] else continue

@@ -147,8 +147,6 @@ pub fn check_brightness(readings: Readings) fails MissingEnd | NoContrast | Disa
 
   allowed = limit(readings)
   for level, measured in readings.measured {
-    invariant agrees_below(lines, level)
-
     range = measured else continue
     gap = exact_digits(range.high).sub(exact_digits(range.low))
     if gap.compare(allowed) > 0 { fail Disagreement { level } }

@@ -82,13 +82,14 @@ pub fn readings_text(span: Span, curve: Curve) -> Text {
   claim if curve.corrected_from is none { result == "" }
 
   measured = curve.corrected_from else return ""
-  (from, to) = levels_around(measured, curve.targets[span.first].low, curve.targets[span.last].high)
+  (low, high) = (curve.targets[span.first].low, curve.targets[span.last].high)
+  (from, to) = measured_around(measured, low, high)
   "; readings {from}-{to}"
 }
 
 // Returns the highest measured level at or below `low`, and the lowest at or above `high`. Both
 // ends are always measured, and a correction never passes them.
-fn levels_around(measured: [Bool; level_count], low: F64, high: F64) -> (Level, Level) {
+fn measured_around(measured: [Bool; level_count], low: F64, high: F64) -> (Level, Level) {
   claim result.0 == 0 or (measured[result.0] and F64(result.0) <= low)
   claim every level in result.0 + 1..1024 { not (measured[level] and F64(level) <= low) }
   claim result.1 == 1023 or (measured[result.1] and F64(result.1) >= high)
