@@ -35,6 +35,7 @@ None.
 - Without `--gamma`, a reading below -1 or above 1024 is bad input, since no output code is within one of it.
 - The correction for a level is the lowest code, whole or not, whose shade is at least that level. It's rounded to three places, and a tie goes up.
 - Shades are worked out in 64-bit floats and rounded to 12 places, so one that's exactly a whole level counts as reaching it. Only an average that's at least white has a shade of 1023 or more.
+- If `--gamma` is given twice, the last one is used.
 - The readings to take again run from the highest measured level at or below the rounded correction for the span's first level, to the lowest at or above that for its last.
 - Errors are printed to three places, and a miss is never shown as less than 1.001.
 - A file holds registers if it's laid out just as the tool writes them: sixteen lines of upper-case hex that end in LF, the last of which starts with `63FE`. If it can't be read to find out, the run exits with 3.

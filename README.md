@@ -1,6 +1,6 @@
 # gamma-knots
 
-Fits a measured gamma curve to a display controller's sixteen half-precision knots, and writes the registers as hex. If any of the 1024 levels would be more than one code off, it writes nothing and names the span.
+Fits a measured gamma curve to a display controller's sixteen half-precision knots, and writes the registers as hex. If any of the 1024 levels would be more than one code off, it writes nothing and names the span. With `--gamma`, it [calibrates a panel](#calibrating-a-panel) from readings of its brightness.
 
     stet build -o tmp/gamma-knots
     tmp/gamma-knots examples/panel.txt tmp/panel.hex
@@ -24,12 +24,49 @@ A smaller fall isn't noticed, and nor are wrong units with a white from 512 to 1
 
 Errors near one code are normal, since a gamma of 2.2 needs most of that room. Some curves bend too much for sixteen knots however well they're measured, as a gamma of 1/2.2 does near black. The tool can't tell a stray reading from a real bump, and follows it if it has knots to spare. Following one can also leave too few knots for good readings elsewhere, so if a span measures the same again, look for a stray reading outside it.
 
-It exits with 0 if the registers were written, 1 if it refused, 2 for bad input or arguments, and 3 if it couldn't write. A run usually takes about 0.2 s on four cores. The slowest that we've found is a dim, straight curve with a jump near its top level, which takes about 4 s on four cores and 15 s on one.
+It exits with 0 if the registers were written, 1 if it refused, 2 for bad input or arguments, and 3 if it couldn't write. A run usually takes about 0.2 s on four cores. The slowest that we've found is a dim, straight curve with a jump near its top level, which takes about 15 s on four cores and 50 s on one.
+
+## Calibrating a panel
+Without `--gamma` the tool copies a curve. With `--gamma G`, where G is from 1 to 3, it works out the correction that brings the panel to that gamma, and fits the knots to that.
+
+1. Make straight registers, which put out each level as it is, and flash them:
+
+       printf '0 0\n1023 1023\n' | tmp/gamma-knots - tmp/straight.hex
+
+2. Measure the panel. **The tool can't tell if it was measured with other registers,** and would give a wrong correction with no warning. So flash the straight ones again before you repeat any reading. The file is laid out as above, but each reading is a brightness from -1 to 100000, in any one unit. examples/brightness.txt is in cd/m², and begins like this:
+
+       0 0.12
+       64 0.438
+       128 1.463
+       192 3.303
+
+3. Run the tool, and flash tmp/panel.hex:
+
+       tmp/gamma-knots --gamma 2.2 examples/brightness.txt tmp/panel.hex
+
+The report's `wanted` column is the correction. A span's levels aren't the ones that you measured, so each ends with the readings to take again if it misses:
+
+    Every level is within one code. The worst spans are:
+      span 10 (levels 740-799) is off by 0.319 at level 751; readings 704-768
+      span 9 (levels 676-739) is off by 0.314 at level 722; readings 640-704
+      span 14 (levels 969-1023) is off by 0.297 at level 1002; readings 896-1023
+
+**The correction.** A level's readings are averaged. Black is the average at level 0, and white at 1023. A measured level's *shade* is the level at which a perfect panel would be that bright, or 0 if it's below black:
+
+    1023 × ((average - black) / (white - black)) ^ (1 / G)
+
+Between measured levels, shades lie on straight lines. The correction for a level is the lowest code whose shade is at least that level, rounded to three places. So it steps over a crushed black or a dip, and stops where a clipped white begins.
+
+**Three limits** take the place of the two above. White has to be above black. No two readings at one level may be more than a hundredth of white minus black apart. And no reading may be more than that below one at any lower level.
 
 ## What's proved
-**The curve.** Every line of the file is blank, a comment or a reading, or else the file is rejected. Each measured level holds just the lowest and highest of its readings, and skipped levels lie on straight lines between them, to a billionth of a code. That assumes that the file doesn't change while it's read, and relies on the standard library to turn digits into numbers.
+**The curve.** Without `--gamma`, every line of the file is blank, a comment or a reading, or else the file is rejected. Each measured level holds just the lowest and highest of its readings, and skipped levels lie on straight lines between them, to a billionth of a code. That assumes that the file doesn't change while it's read, and relies on the standard library to turn digits into numbers.
 
-**The two limits.** A curve is only accepted if no level's lowest reading is more than 10 codes below the highest at any lower level, and its lowest at level 1023 is at least 512. If it's turned away for a dim white, it has a reading below 512 there, and doesn't fall. If it's turned away for a fall, the message has two measured levels and their own readings, which are over 10 codes apart, and that's the largest fall, with ties broken as NOTES.md says. This relies on the standard library to give a reading's decimal digits.
+**The two limits.** Without `--gamma`, a curve is only accepted if no level's lowest reading is more than 10 codes below the highest at any lower level, and its lowest at level 1023 is at least 512. If it's turned away for a dim white, it has a reading below 512 there, and doesn't fall. If it's turned away for a fall, the message has two measured levels and their own readings, which are over 10 codes apart, and that's the largest fall, with ties broken as NOTES.md says. This relies on the standard library to give a reading's decimal digits.
+
+**The three limits.** With `--gamma`, every line is likewise understood or the file is rejected, and each level has the exact count and sum of its readings. They pass the check just when both ends are there and they're within all three limits. If they're turned away, the reason is true: white isn't above black, or that's the lowest level that disagrees, or that's the largest fall.
+
+**The correction** starts at 0, never falls and never passes 1023, whatever the shades between black and white are. Each level's is the lowest code at which the lines between the shades reach that level, rounded to three places. Those shades are the ones that were worked out from your file and your G, but that their values follow the formula is only tested. In what follows, with `--gamma`, "the curve" that's fitted and checked is this correction.
 
 **The controller.** Its model gives a knot's output at that knot's level, and the formula in NOTES.md at every other level. Each step there is a 32-bit operation that's then rounded to a half. That this is the same as working in half precision is only tested.
 
@@ -37,19 +74,20 @@ It exits with 0 if the registers were written, 1 if it refused, 2 for bad input 
 - Their inputs are strictly increasing, from zero to 1023.
 - Every register is finite and non-negative.
 
-**The verdict.** The search isn't trusted to be accurate, so all 1024 outputs are checked on every run. It's proved that the check passes just when each is within one code of the curve, and so of every reading in the file. The distances are worked out in 64-bit floats. The report is made from the same knots and curve as the verdict, and once it's printed there's always a verdict.
+**The verdict.** The search isn't trusted to be accurate, so all 1024 outputs are checked on every run. It's proved that the check passes just when each is within one code of the curve, and so, without `--gamma`, of every reading in the file. The distances are worked out in 64-bit floats. The report is made from the same knots and curve as the verdict, and once it's printed there's always a verdict.
 
 **A refusal** names the span with the largest error, which is over one code. Its message has that span's true first and last levels, its worst level and that level's error. It saves nothing, and exits with 1, which no other run that gets past its arguments does. The report's spans come from the same proved code, and the list of those to measure again has every span that misses, and no other.
 
 **The save.** All that's ever saved is the exact hex of registers that passed for the curve that you named, and it only goes to the register file that you named. If the curve is a named file, the register file was first seen to be a different one. However the curve is given, any file that's replaced was first seen to be empty or to hold registers. That's seen again after the verdict, unless the registers go to standard output or standard error. Another program could still change it in the instant after that. Registers that get a passing verdict are always sent to be saved unless that second check fails, and a run that gets past its arguments exits with 0 just when the save worked.
 
-**Panics.** The program's own code can only panic if the table formatter returns more lines than it was given rows, if the standard library's decimal for a reading is missing or outside -1 to 1024, or if the count of lines overflows.
+**Panics.** The program's own code can only panic if the table formatter returns more lines than it was given rows, if the standard library's decimal for a reading is missing, if a shade doesn't come out as a number from 0 to 1034, or if a count of lines or readings overflows.
 
 ## What's only tested
 - The half-precision arithmetic, against a model in whole numbers and one in Python. Rounding is tried at every half and every tie, and each operation on every two halves from 0 to 1023. Nothing can show that real hardware agrees.
 - That a valid file is accepted, and that a bad line's number is right.
-- Which problem is reported if there are several, and the messages for a dim white and for a file that won't be replaced.
+- Which problem is reported if there are several, and the messages for a dim white, a white that isn't above black, readings that disagree and a file that won't be replaced.
+- The shades' values, and which gammas are accepted. Whole calibrations of made-up panels are compared with a model in exact fractions.
 - That the search finds a fit if its candidates have one. It's compared with a plain search, which lists its own candidates, on short curves both dark and bright, and on three whole gamma curves on each side of the point where they stop fitting. It's also tried on whole curves with a fit hidden in them, and on dim and falling ones that the command wouldn't accept. That it takes the least squared error is only tested on the short ones.
 - Telling a file that holds registers from one that doesn't, and that no register file is refused by mistake.
-- Printing the report and the refusal: the tables, the marks, the three worst spans, and rounding errors to three places. So is that nothing is saved if the report can't be printed.
+- Printing the report and the refusal: the tables, the marks, the three worst spans, the readings to take again, and rounding errors to three places. So is that nothing is saved if the report can't be printed.
 - That a crash, a power cut or a failing disk leaves the old register file or the new one. Each such fault is tried at each file operation.
