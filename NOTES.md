@@ -1,7 +1,7 @@
 # Notes
 
 ## Open questions
-None.
+- Should `--backup FILE` replace a FILE that holds something other than registers? It was asked to replace whatever is there, but a slip in the name could then destroy measurements. For now rules 8 and 9 win: such a FILE is kept, and counts as a backup that can't be written.
 
 ## Rules that must always hold
 1. The knots' inputs, as the registers hold them, are strictly increasing, so no span is empty or reversed.
@@ -16,6 +16,7 @@ None.
 10. No registers are written for a curve that falls by more than 10 codes, or whose white is below 512. With `--gamma`, none are written if white isn't above black, or if the readings disagree at a level or fall by more than a hundredth of white minus black. No other curve is turned away for those reasons.
 11. When I'm told that the curve falls, both levels were measured, and their readings really fall by that much.
 12. The correction starts at 0, never falls from one level to the next, and never passes 1023, however noisy the readings are.
+13. With `--backup FILE`, however a run ends, even in a power cut, the registers that I had are whole in the register file or in FILE.
 
 ## Other rules
 - The controller computes `y0 + ((x - x0) / (x1 - x0)) * (y1 - y0)`, with each of the six operations rounded to half precision, ties to even, and nothing fused. A level that equals a knot's input gives that knot's output.
@@ -31,14 +32,18 @@ None.
 - Falls are worked out in decimal, so 16.1 to 6.1 is exactly 10. A reading with more than 15 significant digits counts as the nearest 64-bit float, and falls in codes are compared with each other to 15 places. With `--gamma`, falls, averages and the limit are exact, however small the unit.
 - Spans are numbered from 0. A level on a knot belongs to the span that starts there, and level 1023 to the last span.
 - Lines end in LF or CR LF. A bare CR in the middle of a line is bad input, even in a comment, since readings may follow it.
-- If several things are wrong, only the first of these is reported: a bad line, a missing end, a fall, a dim white, the register file. With `--gamma` it's a bad line, a missing end, a white that isn't above black, the lowest level whose readings disagree, a fall, the register file.
+- If several things are wrong, only the first of these is reported: a bad line, a missing end, a fall, a dim white, the register file. With `--gamma` it's a bad line, a missing end, a white that isn't above black, the lowest level whose readings disagree, a fall, the register file. A backup that would be the register file comes after all of those.
 - Without `--gamma`, a reading below -1 or above 1024 is bad input, since no output code is within one of it.
 - The correction for a level is the lowest code, whole or not, whose shade is at least that level. It's rounded to three places, and a tie goes up.
 - Shades are worked out in 64-bit floats and rounded to 12 places, so one that's exactly a whole level counts as reaching it. Only an average that's at least white has a shade of 1023 or more.
-- If `--gamma` is given twice, the last one is used.
+- If `--gamma` or `--backup` is given twice, the last one is used.
 - The readings to take again run from the highest measured level at or below the rounded correction for the span's first level, to the lowest at or above that for its last.
 - Errors are printed to three places, and a miss is never shown as less than 1.001.
 - A file holds registers if it's laid out just as the tool writes them: sixteen lines of upper-case hex that end in LF, the last of which starts with `63FE`. If it can't be read to find out, the run exits with 3.
 - The register file is checked before the search, and again just before the save. If it has been given anything but registers in between, as by `gamma-knots curve out > out`, it's kept and the run exits with 2, though the report has been printed. `/dev/stdout`, `/dev/stderr`, `/dev/fd/1` and `/dev/fd/2` are only checked the first time, since the registers are added to those.
 - The curve's own file is only known if the curve is named. Then the message is that the registers would overwrite the curve, even for a pipe or a device that's named twice.
 - If the report can't be printed, no registers are written. A reader that only stops early, as `head` does, changes nothing.
+- A backup is only made when passing registers are about to replace different ones. In any other run it doesn't matter what FILE holds or whether it can be written, so long as it isn't the register file.
+- FILE has to be new, empty or a file of registers. A device, a pipe or a name such as `/dev/stdout` wouldn't keep the copy, so it's a backup that can't be written. So is a FILE that only becomes the register file during the run.
+- A register file that's named as `/dev/fd/3` or the like is backed up if that leads to a file of registers.
+- If the backup is written and the new registers then can't be, both files hold the old registers, and the earlier backup is gone.
