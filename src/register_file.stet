@@ -18,6 +18,14 @@ pub fn may_replace(output: Path) -> Bool fails io.Error {
   existing.size == image.size and image.is_image(io.read(output))
 }
 
+// Returns the file's bytes, if they're registers.
+pub fn registers_in(output: Path) -> List<u8>? fails io.Error {
+  existing = try io.stat(output)
+  if existing.kind is not :file or existing.size != image.size { return none }
+  contents = io.read(output)
+  if image.is_image(contents) { contents } else { none }
+}
+
 // Whether the name is that of standard output or standard error. A save adds to those, so it loses
 // nothing even if they're redirected to a file.
 pub fn is_stream(output: Path) -> Bool {

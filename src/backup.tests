@@ -1,0 +1,55 @@
+import system { FakeDisk }
+
+with Fs, Disk, FileInfo, FileControl = FakeDisk.new()
+
+// Registers that are told apart by their first output.
+fn registers(mark: Int) -> List<u8> {
+  concat(["0000 000{mark}\n", "5440 5440\n".repeat(14), "63FE 63FE\n"])
+}
+
+test "the old registers go to a backup that's new, is empty or has earlier ones" {
+  Fs.files["output"] = registers(1)
+  earlier: List<u8>? = each(none, List<u8>(), registers(0), registers(2))
+  if earlier is some(contents) { Fs.files["backup"] = contents }
+
+  keep("output", registers(2), "backup")
+  expect io.read("backup") == registers(1) and io.read("output") == registers(1)
+}
+
+test "the backup is left alone if no registers would be lost" {
+  Fs.files["empty"] = []
+  Fs.files["same"] = registers(2)
+  Fs.files["other"] = concat(["0512 0223\n".repeat(16)])
+  Fs.files["backup"] = registers(0)
+  Fs.files["notes"] = concat(["0 0\n"])
+  before = copy Fs.files
+
+  output: Path = each("new", "empty", "same", "other", "/dev/null")
+  keep(output, registers(2), each("backup", "unmade", "missing/backup", "notes", "/dev/null"))
+  expect Fs.files == before
+}
+
+test "a backup never replaces anything but registers" (other: List<u8>) {
+  if other.is_empty() { return }
+
+  contents = each(other, registers(0) + other, other + registers(0))
+  Fs.files["output"] = registers(1)
+  Fs.files["backup"] = contents
+  expect keep("output", registers(2), "backup") fails Obstacle.holds_other
+  expect io.read("backup") == contents
+}
+
+test "a place that wouldn't keep the copy is refused" {
+  Fs.files["output"] = registers(1)
+  io.make_folders("folder")
+  expect keep("output", registers(2), "./output") fails Obstacle.is_register_file
+  expect keep("output", registers(2), each("/dev/null", "folder")) fails Obstacle.not_a_file
+}
+
+test "a full disk leaves the earlier backup" {
+  Fs.files["output"] = registers(1)
+  Fs.files["backup"] = registers(0)
+  Fs.free_bytes = each(0, 100)
+  expect keep("output", registers(2), "backup") fails io.Error { reason: :full, .. }
+  expect io.read("backup") == registers(0)
+}
