@@ -1,13 +1,15 @@
-// gamma-knots [--gamma G] CURVE REGISTERS
+// gamma-knots [--gamma G] [--backup FILE] CURVE REGISTERS
 //
 // Reads a measured curve, fits the knots, prints their errors, and writes the register file if
 // they're approved. With --gamma, they're fitted to the correction for a panel's brightness.
+// With --backup, the registers that they replace are copied first.
 must only panic explicitly
 
 import cli
 import io
 import system
 import terminal
+import ./backup { Obstacle }
 import ./controller { Registers }
 import ./curve { Curve, MissingEnd }
 import ./curve_file { BadFile }
@@ -83,7 +85,7 @@ claim before verdict.approve(registers, curve) {
   }
 }
 
-claim never uses files except [files.read, io.save]
+claim never uses files except [files.read, io.save, backup.write]
 
 // Fits sixteen half-precision gamma knots to a measured curve, and writes them as hex.
 data Options {
@@ -92,10 +94,11 @@ data Options {
   registers: cli.File,  // where to write the hex, if every level is within one code
   // calibrate to this gamma (1 to 3), from readings of the panel's brightness
   gamma: Gamma?,
+  backup: cli.File?,  // copy the old registers here before they're replaced
 }
 
 Options is cli.Cli {
-  curve as "CURVE", registers as "REGISTERS", gamma as "--gamma G"
+  curve as "CURVE", registers as "REGISTERS", gamma as "--gamma G", backup as "--backup FILE"
 }
 
 table Exit    | code: u8 {
@@ -155,6 +158,17 @@ fn print_report(registers: Registers, curve: Curve) fails Failure {
   }
 }
 
+fn keep_backup(output: cli.File, hex: [u8], file: cli.File) fails Failure {
+  backup.keep(output.path(), hex, file.path()) catch e {
+    reason = match e {
+      Obstacle(obstacle) => "{file.text()} {obstacle.message}"
+      io.Error(error) => "{error}"
+    }
+
+    fail Failure { exit: :not_written, message: "can't write the backup: {reason}" }
+  }
+}
+
 fn run(options: Options) fails Failure {
   // The message has the fall's own levels and readings.
   claim every curve_file.read(_, _) failed problem {
@@ -185,12 +199,15 @@ fn run(options: Options) fails Failure {
     fail Failure { exit: :refused, message }
   }
 
+  hex = image.encode(approved)
+  if options.backup is some(file) { keep_backup(options.registers, hex, file) }
+
   // The file may have been written to since it was first checked, even by the report.
   if not register_file.is_stream(options.registers.path()) {
     check_register_file(origin, options.registers)
   }
 
-  io.save(options.registers.path(), image.encode(approved)) catch e {
+  io.save(options.registers.path(), hex) catch e {
     fail Failure { exit: :not_written, message: "can't write the registers: {e}" }
   }
 }
@@ -198,7 +215,10 @@ fn run(options: Options) fails Failure {
 fn main() -> u8 {
   claim cli.read called
   claim after io.write_stdout(_) returned _ { verdict.approve called }
-  claim after verdict.approve(_, _) returned _ { io.save called or check_register_file failed _ }
+  claim after verdict.approve(_, _) returned _ {
+    io.save called or backup.keep failed _ or check_register_file failed _
+  }
+
   claim if verdict.approve failed _ { result == 1 and io.save never called }
   claim if cli.read returned _ { (result == 1) == (verdict.approve failed _) }
   claim if cli.read returned _ { (result == 0) == (io.save returned _) }

@@ -390,3 +390,124 @@ test "a gamma is a number from 1 to 3" with scenarios {
     expect read_file("new.hex") is none
   })
 }
+
+const squared = """
+  0 0.1;128 3.2;256 12.6;384 28.3;512 50.2;640 78.4;768 112.8;896 153.5;1023 200.1
+  """
+
+// The sum of its report with a gamma of 2.2.
+const squared_sum = "9cb1d60e0c22ac2699652c85884094035809cd35c1171c9c8e2e2d15b775c5eb"
+
+// A gamma of 1/2.2, which bends too much near black.
+const steep = """
+  0 0.0;1 43.8;2 60.1;3 72.2;4 82.3;5 91.1;6 99.0;7 106.1
+  8 112.8;9 119.0;10 124.8;11 130.3;12 135.6;13 140.6;14 145.5;15 150.1
+  16 154.6;32 211.8;48 254.7;64 290.2;80 321.2;96 349.0;112 374.3;128 397.7
+  144 419.6;160 440.2;176 459.7;192 478.2;208 495.9;224 512.9;240 529.3;256 545.0
+  272 560.2;288 575.0;304 589.3;320 603.2;336 616.7;352 629.9;368 642.8;384 655.3
+  400 667.6;416 679.6;432 691.3;448 702.9;464 714.2;480 725.3;496 736.2;512 746.9
+  528 757.4;544 767.7;560 777.9;576 787.9;592 797.8;608 807.5;624 817.1;640 826.6
+  656 835.9;672 845.1;688 854.2;704 863.2;720 872.0;736 880.8;752 889.5;768 898.0
+  784 906.5;800 914.8;816 923.1;832 931.3;848 939.4;864 947.4;880 955.3;896 963.2
+  912 971.0;928 978.7;944 986.3;960 993.9;976 1001.4;992 1008.8;1008 1016.2;1023 1023.0
+  """
+
+fn expect_written(command: Str, report_sum: Str, input: Str = "") {
+  written = run_command(command, input)
+  expect written.exit_code == 0 and written.stderr == ""
+  expect sum_of(written.stdout) == report_sum
+}
+
+test "the backup has the last registers that were replaced by different ones" with scenarios {
+  set_time_limit(300s)  // It has four whole searches.
+
+  with_tool(() => {
+    write_file("panel.txt", squared.replace(";", "\n"))
+    write_file("steep.txt", steep.replace(";", "\n"))
+
+    expect_written("--gamma 2.2 --backup last.hex panel.txt old.hex", squared_sum)
+    first = read_file("old.hex")
+    expect first != old_registers and read_file("last.hex") == old_registers
+
+    expect_written("--gamma 2.2 --backup last.hex panel.txt old.hex", squared_sum)
+    expect read_file("old.hex") == first and read_file("last.hex") == old_registers
+
+    refused = run_command("--backup last.hex steep.txt old.hex")
+    expect refused.exit_code == 1 and refused.stderr.contains("no registers were written")
+    expect sum_of(refused.stdout)
+      == "25f1aaf2d29f44f6c984a0d047a2e2cb784f6d5fb77e0cb78256bb7e9c8c65cf"
+    expect read_file("old.hex") == first and read_file("last.hex") == old_registers
+
+    expect_written(
+      "--gamma 2.4 --backup last.hex panel.txt old.hex",
+      "b1cb610ae5f1ff4c679ef809aea70ff6e0d8342feec6ee7351f54669015983b1",
+    )
+
+    expect read_file("old.hex") != first and read_file("last.hex") == first
+  })
+}
+
+test "a backup changes neither the report nor the new registers" with scenarios {
+  with_tool(() => {
+    expect run_command("--backup last.hex tight old.hex") == run_command("tight new.hex")
+    expect read_file("old.hex") == read_file("new.hex") and read_file("last.hex") == old_registers
+  })
+}
+
+test "a new register file needs no backup" with scenarios {
+  set_time_limit(120s)
+
+  with_tool(() => {
+    expect_written(
+      "--backup missing/last.hex - new.hex",
+      "687776364577596f84e635175d606d694b8ee8762e7f2c027dba0f53d3abcde2",
+      input: "0 0\n1023 1023\n",
+    )
+
+    expect read_file("new.hex") is not none and read_file("missing/last.hex") is none
+  })
+}
+
+test "nor does an empty one, a device or bad input" with scenarios {
+  (operands, exit_code) =
+    each(("tight empty", 0), ("tight /dev/null", 0), ("tight good", 2), ("empty old.hex", 2))
+
+  with_tool(() => {
+    write_file("empty", "")
+    write_file("earlier.hex", old_registers.replace("5440", "5441"))
+    file = each("unmade.hex", "earlier.hex")
+    before = read_file("./{file}")
+    expect run_command("--backup {file} {operands}").exit_code == exit_code
+    expect read_file("./{file}") == before
+  })
+}
+
+test "a backup that can't be written exits with 3, after the report" with scenarios {
+  set_time_limit(120s)
+
+  with_tool(() => {
+    write_file("panel.txt", squared.replace(";", "\n"))
+    result = run_command("--gamma 2.2 --backup missing/last.hex panel.txt old.hex")
+    expect sum_of(result.stdout) == squared_sum
+    expect CommandResult { ..result, stdout: "" }
+      == failure(3, "can't write the backup: \"missing/last.hex\": no such file or folder")
+    expect read_file("old.hex") == old_registers
+  })
+}
+
+test "so does one that would destroy measurements, or wouldn't be kept" with scenarios {
+  (file, reason) = each(
+    ("tight", "isn't a register file, so it won't be replaced"),
+    ("good", "isn't a register file, so it won't be replaced"),
+    ("/dev/null", "isn't a regular file"),
+  )
+
+  with_tool(() => {
+    result = run_command("--backup {file} {each("tight", "-")} old.hex", input: tight_stairs())
+    expect result.stdout.contains("\nEvery level is within one code.")
+    expect CommandResult { ..result, stdout: "" }
+      == failure(3, "can't write the backup: {file} {reason}")
+    expect read_file("old.hex") == old_registers
+    expect read_file("tight") == tight_stairs() and read_file("good") == stairs()
+  })
+}

@@ -103,5 +103,42 @@ if [ -w /dev/full ]; then
   test ! -e unseen.hex
 fi
 
+# This curve has few candidates, so its search is quick.
+printf '0 1023\n1023 1023\n' > flat.txt
+expect_exit 0 "$PROGRAM" flat.txt flat.hex
+
+# The old registers are backed up, however the two files are named.
+ln -s last.hex last-link
+for command in \
+  '"$PROGRAM" --backup last.hex flat.txt panel.hex' \
+  '"$PROGRAM" --backup last-link flat.txt panel.hex' \
+  '"$PROGRAM" --backup c --backup last.hex flat.txt panel.hex' \
+  '"$PROGRAM" --backup last.hex flat.txt /dev/fd/3 3<> panel.hex' \
+  '"$PROGRAM" --backup last.hex flat.txt /dev/stderr 2<> panel.hex'
+do
+  rm -f last.hex
+  cp old.hex panel.hex
+  expect_exit 0 sh -c "$command"
+  cmp last.hex old.hex
+  cmp panel.hex flat.hex
+done
+
+# They're not replaced if their copy would go astray, or would destroy something.
+mkfifo pipe
+ln -s loop loop
+for file in soft-link hard-link pipe loop . c/x /dev/null /dev/stdout /dev/stderr /dev/fd/3; do
+  cp old.hex panel.hex
+  expect_exit 3 "$PROGRAM" --backup "$file" flat.txt panel.hex 3> empty
+  expect_text err "can't write the backup"
+  expect_text out 'Every level'
+  cmp panel.hex old.hex
+  cmp c line.txt
+  test ! -s empty
+
+  # That doesn't matter if there's nothing to copy.
+  rm panel.hex
+  expect_exit 0 "$PROGRAM" --backup "$file" flat.txt panel.hex 3> empty
+done
+
 expect_exit 0 "$PROGRAM" --help
 expect_text out usage
