@@ -148,6 +148,14 @@ fn check_register_file(origin: io.Stat?, output: cli.File) fails Failure {
   }
 }
 
+// A backup that can't be looked at is only a problem once there's something to copy to it.
+fn check_backup(output: cli.File, file: cli.File) fails Failure {
+  is_register_file = io.is_same_file(output.path(), file.path()) catch _ { return }
+  if is_register_file {
+    fail Failure { exit: :bad_input, message: "the backup would be the register file" }
+  }
+}
+
 // A reader that stops early, as `head` does, doesn't change the verdict.
 fn print_report(registers: Registers, curve: Curve) fails Failure {
   has_styles = terminal.palette(:output) != :plain
@@ -191,6 +199,7 @@ fn run(options: Options) fails Failure {
 
   (origin, curve) = read_curve(options.curve, options.gamma)
   check_register_file(origin, options.registers)
+  if options.backup is some(file) { check_backup(options.registers, file) }
 
   registers = search.propose(curve)
   print_report(registers, curve)

@@ -511,3 +511,31 @@ test "so does one that would destroy measurements, or wouldn't be kept" with sce
     expect read_file("tight") == tight_stairs() and read_file("good") == stairs()
   })
 }
+
+test "a backup that would be the register file is bad input" with scenarios {
+  arguments = each(
+    "--gamma 2.2 --backup ./old.hex panel.txt old.hex",
+    "--backup old.hex bad old.hex",
+    "--backup empty tight empty",
+    "--backup /dev/null tight /dev/null",
+  )
+
+  with_tool(() => {
+    write_file("panel.txt", squared.replace(";", "\n"))
+    write_file("empty", "")
+    expect run_command(arguments) == failure(2, "the backup would be the register file")
+    expect read_file("old.hex") == old_registers and read_file("empty") == ""
+  })
+}
+
+test "that's reported last, and only if the register file exists" with scenarios {
+  with_tool(() => {
+    expect run_command("--backup old.hex - old.hex", input: "0 0\n")
+      == failure(2, "the curve has no reading for level 1023")
+    expect run_command("--backup good good good")
+      == failure(2, "the registers would overwrite the curve")
+    expect run_command("--backup good tight good")
+      == failure(2, "good isn't a register file, so it won't be replaced")
+    expect run_command("--backup new.hex tight new.hex").exit_code == 0
+  })
+}

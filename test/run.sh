@@ -140,5 +140,18 @@ for file in soft-link hard-link pipe loop . c/x /dev/null /dev/stdout /dev/stder
   expect_exit 0 "$PROGRAM" --backup "$file" flat.txt panel.hex 3> empty
 done
 
+# The backup can't be the register file, by any name.
+cp old.hex panel.hex
+ln panel.hex panel-hard
+ln -s panel.hex panel-soft
+for names in 'panel-hard panel.hex' 'panel-soft panel.hex' 'panel.hex panel-soft' \
+  "$PWD/panel.hex panel.hex" '/dev/fd/3 panel.hex'
+do
+  expect_exit 2 "$PROGRAM" --backup "${names% *}" flat.txt "${names##* }" 3< panel.hex
+  expect_text err 'the backup would be the register file'
+  test ! -s out
+  cmp panel.hex old.hex
+done
+
 expect_exit 0 "$PROGRAM" --help
 expect_text out usage
