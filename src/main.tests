@@ -3,7 +3,8 @@ import codec
 import sha256
 import sim
 import server/scenarios {
-  CommandResult, check_all_or_nothing, read_file, run_command, start_command, write_file,
+  CommandResult, check_all_or_nothing, power_loss, read_file, run_command, start_command,
+  write_file,
 }
 
 // A curve that climbs from 512 to 1016 in steps, with a corner at each of these levels. Only one
@@ -537,5 +538,72 @@ test "that's reported last, and only if the register file exists" with scenarios
     expect run_command("--backup good tight good")
       == failure(2, "good isn't a register file, so it won't be replaced")
     expect run_command("--backup new.hex tight new.hex").exit_code == 0
+  })
+}
+
+test "whatever fails, the old registers are whole in one of the two files" with scenarios {
+  set_time_limit(300s)  // Each fault runs a whole search.
+
+  // These share the faults out, as they do without a backup.
+  left_out: sim.FaultKind = each(:error, :power_loss, :torn_power_loss)
+  earlier = old_registers.replace("5440", "5441")
+  with_tool(() => {
+    write_file("last.hex", earlier)
+    result = simulate(except: [left_out], () => run_command("--backup last.hex tight old.hex"))
+    power_loss()
+
+    (now, last) = (read_file("old.hex") else "", read_file("last.hex"))
+    if now == old_registers {
+      expect result.exit_code != 0 and (last == earlier or last == old_registers)
+    } else {
+      expect image.is_image(now) and last == old_registers
+    }
+  })
+}
+
+// Pauses a run before one of its file operations, and does something else meanwhile.
+fn interrupt_backup(meanwhile: concurrent fn()) -> CommandResult {
+  operation = each(1..=60)
+  (result, interruption) = sim.pause_at_file_operation(
+    operation,
+    1m,
+    () => run_command("--backup last.hex tight old.hex"),
+    _ => meanwhile(),
+  )
+
+  if operation == 60 { expect interruption is none }  // So no operation was left out.
+  result
+}
+
+test "running a command twice at once doesn't cost the backup" with scenarios {
+  set_time_limit(300s)
+
+  with_tool(() => {
+    first = interrupt_backup(() => {
+      expect run_command("--backup last.hex tight old.hex").exit_code == 0
+    })
+
+    expect first.exit_code == 0 and read_file("last.hex") == old_registers
+    expect (read_file("old.hex") else "").ends_with("63FE 62C0\n")
+  })
+}
+
+test "measurements that are put in the register file during the backup are kept" with scenarios {
+  set_time_limit(300s)
+
+  with_tool(() => {
+    result = interrupt_backup(() => {
+      if read_file("last.hex") is none {
+        write_file("old.hex", stairs())
+        write_file("was-changed", "")
+      }
+    })
+
+    if read_file("was-changed") is none {
+      expect result.exit_code == 0 and read_file("last.hex") == old_registers
+    } else {
+      expect result.exit_code == 2 and read_file("old.hex") == stairs()
+      expect (read_file("last.hex") else old_registers) == old_registers
+    }
   })
 }
