@@ -21,8 +21,8 @@ import ./search
 import ./shades { Gamma }
 import ./verdict
 
-// All that's ever saved is the hex of registers that were approved for the curve and the gamma
-// that were named.
+// Apart from a backup, all that's ever saved is the hex of registers that were approved for the
+// curve and the gamma that were named.
 claim before io.save(_, contents, _) {
   any cli.read<Options>(_, _, _, _, _) returned options {
     any curve_file.read(source, gamma) returned measured {
@@ -58,6 +58,50 @@ claim before io.save(path, _, _) {
 claim before io.save(path, _, _) {
   register_file.is_stream(path)
     or after verdict.approve(_, _) returned _ { register_file.may_replace(path) returned true }
+}
+
+// With --backup, registers are only replaced by different ones once the named backup has them.
+claim before io.save(path, hex, _) {
+  any cli.read<Options>(_, _, _, _, _) returned options {
+    path == options.registers.path()
+      and if options.backup is some(file) {
+        any register_file.registers_in(from) returned found {
+          from == path
+            and if found is some(held) and held != hex {
+              backup.write(file.path(), held) returned _
+            }
+        }
+      }
+  }
+}
+
+// The backup takes time too, so the register file is seen again after it.
+claim before io.save(path, _, _) {
+  register_file.is_stream(path)
+    or after backup.write(_, _) returned _ { register_file.may_replace(path) returned true }
+}
+
+// A backup only goes where it was asked for. It's of the register file's own registers, and
+// different ones have been approved.
+claim before backup.write(path, held) {
+  any cli.read<Options>(_, _, _, _, _) returned options {
+    options.backup is some(file)
+      and path == file.path()
+      and any register_file.registers_in(from) returned some(found) {
+        from == options.registers.path() and found == held
+      }
+      and any verdict.approve(_, _) returned approved {
+        any image.encode(encoded) returned hex { identical(encoded, approved) and hex != held }
+      }
+  }
+}
+
+// All that a backup can destroy is earlier registers, and never those that it's copying.
+claim before backup.write(path, _) {
+  register_file.may_replace(path) returned true
+    and any cli.read<Options>(_, _, _, _, _) returned options {
+      io.is_same_file(options.registers.path(), path) returned false
+    }
 }
 
 // A refusal is about the curve that was named, just as an approval is.
@@ -229,6 +273,7 @@ fn main() -> u8 {
   }
 
   claim if verdict.approve failed _ { result == 1 and io.save never called }
+  claim if backup.keep failed _ { result == 3 and io.save never called }
   claim if cli.read returned _ { (result == 1) == (verdict.approve failed _) }
   claim if cli.read returned _ { (result == 0) == (io.save returned _) }
 

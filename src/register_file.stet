@@ -20,6 +20,21 @@ pub fn may_replace(output: Path) -> Bool fails io.Error {
 
 // Returns the file's bytes, if they're registers.
 pub fn registers_in(output: Path) -> List<u8>? fails io.Error {
+  claim if succeeds and result is some(held) {
+    image.is_image(held)
+      and any io.read(from, _) returned contents { from == output and contents == held }
+  }
+
+  // Registers are never overlooked.
+  claim if succeeds and result is none {
+    any io.stat(path) returned found {
+      path == output
+        and if found is some(existing) and existing.kind is :file and existing.size == 160 {
+          any io.read(from, _) returned contents { from == output and not image.is_image(contents) }
+        }
+    }
+  }
+
   existing = try io.stat(output)
   if existing.kind is not :file or existing.size != image.size { return none }
   contents = io.read(output)
