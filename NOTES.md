@@ -2,6 +2,7 @@
 
 ## Open questions
 - Should `--backup FILE` replace a FILE that holds something other than registers? It was asked to replace whatever is there, but a slip in the name could then destroy measurements. For now rules 8 and 9 win: such a FILE is kept, and counts as a backup that can't be written.
+- Should a run with `--backup` skip the save if the new registers are the same as the old? It saves them again, as it does without the option, and makes no copy. So on a disk such as FAT, or through a name such as `/dev/fd/3`, rule 13 can fail if that save is cut off, until the command is run again.
 
 ## Rules that must always hold
 1. The knots' inputs, as the registers hold them, are strictly increasing, so no span is empty or reversed.
@@ -46,4 +47,4 @@
 - A backup is only made when passing registers are about to replace different ones. In any other run it doesn't matter what FILE holds or whether it can be written, so long as it isn't the register file.
 - FILE has to be new, empty or a file of registers. A device, a pipe or a name such as `/dev/stdout` wouldn't keep the copy, so it's a backup that can't be written. So is a FILE that only becomes the register file during the run.
 - A register file that's named as `/dev/fd/3` or the like is backed up if that leads to a file of registers.
-- If the backup is written and the new registers then can't be, both files hold the old registers, and the earlier backup is gone.
+- The register file's second check comes after the backup. If that check or the save then fails, FILE already has the old registers, and the earlier backup is gone.

@@ -1,6 +1,6 @@
 # gamma-knots
 
-Fits a measured gamma curve to a display controller's sixteen half-precision knots, and writes the registers as hex. If any of the 1024 levels would be more than one code off, it writes nothing and names the span. With `--gamma`, it [calibrates a panel](#calibrating-a-panel) from readings of its brightness.
+Fits a measured gamma curve to a display controller's sixteen half-precision knots, and writes the registers as hex. If any of the 1024 levels would be more than one code off, it writes nothing and names the span. With `--gamma`, it [calibrates a panel](#calibrating-a-panel) from readings of its brightness. With `--backup`, it keeps the registers that it replaces, so that you can [go back](#going-back).
 
     stet build -o tmp/gamma-knots
     tmp/gamma-knots examples/panel.txt tmp/panel.hex
@@ -59,6 +59,22 @@ Between measured levels, shades lie on straight lines. The correction for a leve
 
 **Three limits** take the place of the two above. White has to be above black. No two readings at one level may be more than a hundredth of white minus black apart. And no reading may be more than that below one at any lower level.
 
+## Going back
+With `--backup FILE`, the old registers are copied to FILE just before the register file is replaced. It works with or without `--gamma`, and you can use the same name each time:
+
+    tmp/gamma-knots --gamma 2.4 --backup tmp/last.hex examples/brightness.txt tmp/panel.hex
+
+If the new calibration looks worse, copy the backup over the register file, and flash that:
+
+    cp tmp/last.hex tmp/panel.hex
+
+FILE has just one set of registers, so go back before you try another calibration.
+- FILE is left alone if the register file is new, empty or a device, or after a refusal or bad input. It's also left alone if the new registers are the same as the old, so running a command twice doesn't cost you the backup.
+- If the copy can't be written, the register file stays as it was, and the run exits with 3 after its report. That includes a FILE that's a device, or that holds anything but registers, so a slip in the name can't destroy measurements.
+- If FILE is the register file, by any name, that's bad input.
+
+However a run ends, even in a power cut, the registers that you had are whole in one of the two files. The exception is a run that writes the same registers again, and so makes no copy, to a file that can't be replaced safely: one on a disk with no journal, such as FAT, or one that's named as `/dev/fd/3` is. If that's cut off, run it again to get them back.
+
 ## What's proved
 **The curve.** Without `--gamma`, every line of the file is blank, a comment or a reading, or else the file is rejected. Each measured level holds just the lowest and highest of its readings, and skipped levels lie on straight lines between them, to a billionth of a code. That assumes that the file doesn't change while it's read, and relies on the standard library to turn digits into numbers.
 
@@ -78,7 +94,9 @@ Between measured levels, shades lie on straight lines. The correction for a leve
 
 **A refusal** names the span with the largest error, which is over one code. Its message has that span's true first and last levels, its worst level and that level's error. It saves nothing, and exits with 1, which no other run that gets past its arguments does. The report's spans come from the same proved code, and the list of those to measure again has every span that misses, and no other.
 
-**The save.** All that's ever saved is the exact hex of registers that passed for the curve that you named, and it only goes to the register file that you named. If the curve is a named file, the register file was first seen to be a different one. However the curve is given, any file that's replaced was first seen to be empty or to hold registers. That's seen again after the verdict, unless the registers go to standard output or standard error. Another program could still change it in the instant after that. Registers that get a passing verdict are always sent to be saved unless that second check fails, and a run that gets past its arguments exits with 0 just when the save worked.
+**The save.** Apart from a backup, all that's ever saved is the exact hex of registers that passed for the curve that you named, and it only goes to the register file that you named. If the curve is a named file, the register file was first seen to be a different one. However the curve is given, any file that's replaced was first seen to be empty or to hold registers. That's seen again after the verdict, unless the registers go to standard output or standard error. Another program could still change it in the instant after that. Registers that get a passing verdict are always sent to be saved unless the backup or that second check fails, and a run that gets past its arguments exits with 0 just when the save worked.
+
+**The backup.** With `--backup`, if the register file is found to hold registers other than the new ones, it's only replaced after those very bytes have been saved to the FILE that you named. If that fails, the run exits with 3 and the registers aren't saved. A backup is only written when you ask for one, when different registers have passed, and when FILE has been seen not to be the register file, and not to be a file that holds anything but registers. The second check of the register file comes after it. That the copy survives a power cut is only tested.
 
 **Panics.** The program's own code can only panic if the table formatter returns more lines than it was given rows, if the standard library's decimal for a reading is missing, if a shade doesn't come out as a number from 0 to 1034, or if a count of lines or readings overflows.
 
@@ -91,3 +109,5 @@ Between measured levels, shades lie on straight lines. The correction for a leve
 - Telling a file that holds registers from one that doesn't, and that no register file is refused by mistake.
 - Printing the report and the refusal: the tables, the marks, the three worst spans, the readings to take again, and rounding errors to three places. So is that nothing is saved if the report can't be printed.
 - That a crash, a power cut or a failing disk leaves the old register file or the new one. Each such fault is tried at each file operation.
+- That with `--backup`, each of those faults leaves the old registers in the register file or in FILE, and that running a command twice at once keeps the backup.
+- That a backup which would be the register file is bad input, that a device is refused as one, and that none is refused by mistake.
