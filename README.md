@@ -76,27 +76,42 @@ FILE has just one set of registers, so go back before you try another calibratio
 However a run ends, even in a power cut, the registers that you had are whole in one of the two files. The exception is a run that writes the same registers again, and so makes no copy, to a file that can't be replaced safely: one on a disk with no journal, such as FAT, or one that's named as `/dev/fd/3` is. If that's cut off, run it again to get them back.
 
 ## What's proved
-**The curve.** Without `--gamma`, every line of the file is blank, a comment or a reading, or else the file is rejected. Each measured level holds just the lowest and highest of its readings, and skipped levels lie on straight lines between them, to a billionth of a code. That assumes that the file doesn't change while it's read, and relies on the standard library to turn digits into numbers.
+The proofs assume that the curve's file doesn't change while it's read. They rely on the standard library to turn digits into numbers, and numbers into digits.
 
-**The two limits.** Without `--gamma`, a curve is only accepted if no level's lowest reading is more than 10 codes below the highest at any lower level, and its lowest at level 1023 is at least 512. If it's turned away for a dim white, it has a reading below 512 there, and doesn't fall. If it's turned away for a fall, the message has two measured levels and their own readings, which are over 10 codes apart, and that's the largest fall, with ties broken as NOTES.md says. This relies on the standard library to give a reading's decimal digits.
+**Reading the file.** Every line is blank, a comment or a reading, or else the file is rejected.
+- Without `--gamma`, each measured level keeps just its lowest and highest readings. Skipped levels lie on straight lines between their neighbors, to a billionth of a code.
+- With `--gamma`, each level has the exact count and sum of its readings.
 
-**The three limits.** With `--gamma`, every line is likewise understood or the file is rejected, and each level has the exact count and sum of its readings. They pass the check just when both ends are there and they're within all three limits. If they're turned away, the reason is true: white isn't above black, or that's the lowest level that disagrees, or that's the largest fall.
+**The limits.**
+- Without `--gamma`, a curve is only accepted if it's within both limits.
+- With `--gamma`, the readings pass just when both ends are there and they're within all three limits.
+- If readings are turned away for a limit, they really break it. Disagreement is found at the lowest level that has any.
+- A fall's message has the largest fall, with two measured levels and their own readings. Ties are broken as NOTES.md says.
 
-**The correction** starts at 0, never falls and never passes 1023, whatever the shades between black and white are. Each level's is the lowest code at which the lines between the shades reach that level, rounded to three places. Those shades are the ones that were worked out from your file and your G, but that their values follow the formula is only tested. In what follows, with `--gamma`, "the curve" that's fitted and checked is this correction.
+**The correction** starts at 0, never falls and never passes 1023. For each level, it's the lowest code at which the lines between the shades reach that level, rounded to three places. The shades are worked out from your file and your G, but that they follow the formula is only tested. Below, "the curve" means this correction if you gave `--gamma`.
 
-**The controller.** Its model gives a knot's output at that knot's level, and the formula in NOTES.md at every other level. Each step there is a 32-bit operation that's then rounded to a half. That this is the same as working in half precision is only tested.
+**The controller.** The tool's model of it gives a knot's output at that knot's level, and the formula in NOTES.md at every other level. Each step is done in 32 bits and then rounded to a half. That this is the same as working in half precision is only tested.
 
-**The knots.** The search never panics, and its knots always meet these rules:
-- Their inputs are strictly increasing, from zero to 1023.
-- Every register is finite and non-negative.
+**The knots.** Their inputs are strictly increasing, from zero to 1023, and every register is finite and non-negative. The search for them never panics.
 
-**The verdict.** The search isn't trusted to be accurate, so all 1024 outputs are checked on every run. It's proved that the check passes just when each is within one code of the curve, and so, without `--gamma`, of every reading in the file. The distances are worked out in 64-bit floats. The report is made from the same knots and curve as the verdict, and once it's printed there's always a verdict.
+**The verdict.** The search isn't trusted to be accurate, so all 1024 outputs are checked on every run.
+- The check passes just when each is within one code of the curve, as worked out in 64-bit floats. Without `--gamma`, a pass means that every reading in the file is met to within one code.
+- The report is made from the same knots and curve as the verdict. Once it's printed, there's always a verdict.
 
-**A refusal** names the span with the largest error, which is over one code. Its message has that span's true first and last levels, its worst level and that level's error. It saves nothing, and exits with 1, which no other run that gets past its arguments does. The report's spans come from the same proved code, and the list of those to measure again has every span that misses, and no other.
+**A refusal** saves nothing, and exits with 1. No other run with valid arguments exits with 1.
+- It names the span with the largest error, which is over one code. Its message has that span's true first and last levels, its worst level and that level's error.
+- The spans that are picked to measure again are all those that miss, and no others.
 
-**The save.** Apart from a backup, all that's ever saved is the exact hex of registers that passed for the curve that you named, and it only goes to the register file that you named. If the curve is a named file, the register file was first seen to be a different one. However the curve is given, any file that's replaced was first seen to be empty or to hold registers. That's seen again after the verdict, unless the registers go to standard output or standard error. Another program could still change it in the instant after that. Registers that get a passing verdict are always sent to be saved unless the backup or that second check fails, and a run that gets past its arguments exits with 0 just when the save worked.
+**The save.**
+- All that's saved, apart from a backup, is the exact hex of registers that passed for your curve. It only goes to the register file that you named.
+- If you named the curve's file, the register file was first seen to be a different one.
+- A file is only replaced once it's been seen to be empty or to hold registers. That's checked after the verdict and any backup, unless the registers go to standard output or standard error, when it's only checked at the start. Another program could still change the file just after the check.
+- Registers that pass are always sent to be saved, unless the backup or that last check fails. A run with valid arguments exits with 0 just when the save worked.
 
-**The backup.** With `--backup`, if the register file is found to hold registers other than the new ones, it's only replaced after those very bytes have been saved to the FILE that you named. If that fails, the run exits with 3 and the registers aren't saved. A backup is only written when you ask for one, when different registers have passed, and when FILE has been seen not to be the register file, and not to be a file that holds anything but registers. The second check of the register file comes after it. That the copy survives a power cut is only tested.
+**The backup.** The proofs cover when the copy is asked for, with what bytes and for which file. That the step which writes it really puts those bytes in that file is only tested.
+- With `--backup`, registers that are found in the register file are only replaced by different ones after a copy of them to FILE has reported success.
+- If the backup fails, the run exits with 3 and the new registers aren't saved.
+- A copy is only asked for with `--backup`, once different registers have passed. FILE has first been seen not to be the register file, and not to be a file that holds anything but registers.
 
 **Panics.** The program's own code can only panic if the table formatter returns more lines than it was given rows, if the standard library's decimal for a reading is missing, if a shade doesn't come out as a number from 0 to 1034, or if a count of lines or readings overflows.
 
@@ -108,6 +123,7 @@ However a run ends, even in a power cut, the registers that you had are whole in
 - That the search finds a fit if its candidates have one. It's compared with a plain search, which lists its own candidates, on short curves both dark and bright, and on three whole gamma curves on each side of the point where they stop fitting. It's also tried on whole curves with a fit hidden in them, and on dim and falling ones that the command wouldn't accept. That it takes the least squared error is only tested on the short ones.
 - Telling a file that holds registers from one that doesn't, and that no register file is refused by mistake.
 - Printing the report and the refusal: the tables, the marks, the three worst spans, the readings to take again, and rounding errors to three places. So is that nothing is saved if the report can't be printed.
-- That a crash, a power cut or a failing disk leaves the old register file or the new one. Each such fault is tried at each file operation.
+- That a crash, a power cut or a failing disk leaves the old register file or the new one. Each such fault is tried at each file operation. This doesn't hold on a disk with no journal, such as FAT, or for a name such as `/dev/fd/3`.
+- That FILE gets the old registers, byte for byte.
 - That with `--backup`, each of those faults leaves the old registers in the register file or in FILE, and that running a command twice at once keeps the backup.
 - That a backup which would be the register file is bad input, that a device is refused as one, and that none is refused by mistake.
