@@ -382,6 +382,52 @@ test "only the first thing that's wrong with the brightness is reported" with sc
   expect_bad_curve(curve, message, options: "--gamma {each("2.2", "3")} ")
 }
 
+// The brightness example, with white read once and typed as 1204 for 120.4.
+const mistyped = """
+  0 0.12;64 0.438;128 1.463;192 3.303;256 6.093;320 9.98;384 15.092;448 21.509;512 29.231
+  576 38.173;640 48.171;704 59.011;768 70.477;832 82.396;896 94.685;960 107.375;1023 1204
+  0 0.124;512 29.631;512 29.131
+  """
+
+test "a white that's too far above the highest other level is bad input, after a fall"
+    with scenarios {
+  (gamma, curve, message) = each(
+    ("2.2", mistyped, "white is too far above level 960"),
+    ("2.4", "768 30.2;0 0.1;512 9;1023 120.1;768 29.998", "white is too far above level 768"),
+    (
+      "2.2",
+      "0 0.1;512 29.2;768 7.05;1023 1204",
+      "the curve falls from level 512 to level 768: it reads 29.2 and then 7.05",
+    ),
+  )
+
+  expect_bad_curve(curve.replace(";", "\n"), message, options: "--gamma {gamma} ")
+}
+
+test "it's let through at exactly a quarter, or if that level is below 768" with scenarios {
+  set_time_limit(120s)
+
+  (gamma, curve, report_sum, registers_sum) = each(
+    (
+      "2.4",
+      "768 30.2\n0 0.1\n512 9\n1023 120.1\n768 30\n",
+      "9883a978ac3459001e4f50998b1d1185c8edbc2c359455e41e7a49e4bf07c3b6",
+      "ca3a4e1ef72aa1ef2af4ed74b2b82a796b8b5565f0613ea4f0291316d12724be",
+    ),
+    (
+      "2.2",
+      "0 0.1\n767 20\n1023 120.1\n",
+      "3d0a56bbd241fd8843c58cfce4d1d25331f11e1b5456590259f54edf781fe443",
+      "2ef2c26200924bf4c635130bae219d758e8e6f06bb3c7a95e2bdcf0e942364f0",
+    ),
+  )
+
+  with_tool(() => {
+    expect_written("--gamma {gamma} - new.hex", report_sum, input: curve)
+    expect sum_of(read_file("new.hex") else "") == registers_sum
+  })
+}
+
 test "a gamma is a number from 1 to 3" with scenarios {
   gamma = each("22", "0.999", "3.001", "-2", "nan", "inf", "2,2", "x")
   with_tool(() => {
