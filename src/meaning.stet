@@ -198,9 +198,21 @@ pub spec fn agrees_below(lines: [List<u8>], end: Int) -> Bool {
   every level in 0..end { not disagrees_at(lines, level) }
 }
 
+// Whether this is the highest measured level below 1023, is 768 or more, and has an average that's
+// less than a quarter of the way from black to white.
+pub spec fn is_far_below_white(lines: [List<u8>], level: Int) -> Bool {
+  768 <= level < 1023
+    and are_neighbors(lines, level, 1023)
+    and 4 * scaled_above_black(lines, level) * count_at(lines, 1023)
+      < scaled_above_black(lines, 1023) * count_at(lines, level)
+}
+
 // Whether readings of brightness are within all their limits.
 pub spec fn is_plausible(lines: [List<u8>]) -> Bool {
-  has_contrast(lines) and agrees_below(lines, 1024) and holds_up(lines, :brightness)
+  has_contrast(lines)
+    and agrees_below(lines, 1024)
+    and holds_up(lines, :brightness)
+    and every level in 0..1024 { not is_far_below_white(lines, level) }
 }
 
 // Whether even the lowest reading at the top level is at least 512.

@@ -100,3 +100,22 @@ test problem_with {
   "0 0;5 5e-20;6 4.89e-20;1023 1e-19"            => "5 to 6"
   "0 0;5 101.1;1023 100"                         => "5 to 1023"
 }
+
+type Bright = Int where 768 <= it <= 1022
+type Tenths = Int where 10 <= it <= 30
+
+test "a slipped point in white is caught on any panel that has another bright reading" (
+  gamma: Tenths,
+  bright: Bright,
+  others: List<Level>,
+) {
+  (black, unit) = (each(0.0, 1.2, 50.0), each("e-1", "e-30"))
+  var text = "0 {black}{unit}"
+  for level in others.filter(other => other < top_level) + [bright] {
+    share = (F64(level) / 1023.0).pow(F64(gamma) / 10.0)
+    text.add(";{level} {(black + (1204.0 - black) * share).to_fixed(3)}{unit}")
+  }
+
+  expect problem_with("{text};1023 1204{unit}") == "fine"
+  expect problem_with("{text};1023 {each("12040", "120400")}{unit}") != "fine"
+}

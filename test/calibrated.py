@@ -29,7 +29,12 @@ def problem_with(readings):
         for second in readings
         if first < second
     )
-    return f"the curve falls from level {first} to level {-second}:" if depth > limit else None
+    if depth > limit:
+        return f"the curve falls from level {first} to level {-second}:"
+    highest = max(level for level in readings if level < 1023)
+    if highest >= 768 and (average(readings[highest]) - black) / (white - black) < Fraction(1, 4):
+        return f"white is too far above level {highest}\n"
+    return None
 
 
 def average(values):
@@ -121,10 +126,24 @@ def made_up_panel(rng):
     return lines
 
 
+def high_white(rng):
+    """The highest other level is often near 768, and within a step of a quarter of the way up."""
+    black, unit = rng.randint(-9, 20), rng.choice(["e-1", "e-3", "e-40"])
+    highest = rng.choice([767, 768, 769, 1022, rng.randint(700, 1022)])
+    steps = {0: 0, highest // 2: 60, highest: 250, 1023: rng.choice([1000] * 5 + [900, 10000])}
+    return [
+        (level, f"{black + step + rng.randint(-1, 1)}{unit}")
+        for level, step in steps.items()
+        for _ in range(rng.randint(1, 3))
+    ]
+
+
 rng = random.Random(1)
 gammas = ["1", "1.8", "2", "2.2", "2.4", "3"]
 outcomes = {check(rng.choice(gammas), made_up_panel(rng)) for _ in range(40)}
 assert outcomes == {0, 1, "white isn", "the readi", "the curve"}, outcomes
+outcomes = {check(rng.choice(gammas), high_white(rng)) for _ in range(24)}
+assert outcomes == {0, "white is "}, outcomes
 
 # A million readings, at every level and up to the highest that's allowed.
 assert check("2.2", [(x, f"{100000 * (x / 1023) ** 2:.6f}") for x in LEVELS], copies=1000) == 0
