@@ -14,7 +14,7 @@
 7. If my curve is accepted, I'm not sent back to measure again when the knots that the tool can choose from would fit.
 8. The registers never overwrite the measurements that they were fitted to.
 9. A run never replaces a file that holds anything but registers.
-10. No registers are written for a curve that falls by more than 10 codes, or whose white is below 512. With `--gamma`, none are written if white isn't above black, or if the readings disagree at a level or fall by more than a hundredth of white minus black. No other curve is turned away for those reasons.
+10. No registers are written for a curve that falls by more than 10 codes, or whose white is below 512. With `--gamma`, none are written if white isn't above black, if the readings disagree at a level or fall by more than a hundredth of white minus black, or if the highest measured level below 1023 is 768 or more and averages less than a quarter of the way from black to white. No other curve is turned away for those reasons.
 11. When I'm told that the curve falls, both levels were measured, and their readings really fall by that much.
 12. The correction starts at 0, never falls from one level to the next, and never passes 1023, however noisy the readings are.
 13. With `--backup FILE`, however a run ends, even in a power cut, the registers that I had are whole in the register file or in FILE.
@@ -30,10 +30,10 @@
 - When every level passes, the three spans with the largest errors are highlighted, but never one that's exact. Otherwise it's every span that misses. On a terminal they're in reverse video too.
 - Without `--gamma`, a curve that's accepted is taken as it's measured. It needn't rise, and a stray reading is followed if there are knots to spare. Stray readings aren't listed.
 - Of equal falls, the one that's named has the lowest second level, and then the highest first level. Its readings are the highest at the first level and the lowest at the second.
-- Falls are worked out in decimal, so 16.1 to 6.1 is exactly 10. A reading with more than 15 significant digits counts as the nearest 64-bit float, and falls in codes are compared with each other to 15 places. With `--gamma`, falls, averages and the limit are exact, however small the unit.
+- Falls are worked out in decimal, so 16.1 to 6.1 is exactly 10. A reading with more than 15 significant digits counts as the nearest 64-bit float, and falls in codes are compared with each other to 15 places. With `--gamma`, falls, averages and the limits are exact, however small the unit.
 - Spans are numbered from 0. A level on a knot belongs to the span that starts there, and level 1023 to the last span.
 - Lines end in LF or CR LF. A bare CR in the middle of a line is bad input, even in a comment, since readings may follow it.
-- If several things are wrong, only the first of these is reported: a bad line, a missing end, a fall, a dim white, the register file. With `--gamma` it's a bad line, a missing end, a white that isn't above black, the lowest level whose readings disagree, a fall, the register file. A backup that would be the register file comes after all of those.
+- If several things are wrong, only the first of these is reported: a bad line, a missing end, a fall, a dim white, the register file. With `--gamma` it's a bad line, a missing end, a white that isn't above black, the lowest level whose readings disagree, a fall, a white that's too high, the register file. A backup that would be the register file comes after all of those.
 - Without `--gamma`, a reading below -1 or above 1024 is bad input, since no output code is within one of it.
 - The correction for a level is the lowest code, whole or not, whose shade is at least that level. It's rounded to three places, and a tie goes up.
 - Shades are worked out in 64-bit floats and rounded to 12 places, so one that's exactly a whole level counts as reaching it. Only an average that's at least white has a shade of 1023 or more.

@@ -57,7 +57,16 @@ The report's `wanted` column is the correction. A span's levels aren't the ones 
 
 Between measured levels, shades lie on straight lines. The correction for a level is the lowest code whose shade is at least that level, rounded to three places. So it steps over a crushed black or a dip, and stops where a clipped white begins.
 
-**Three limits** take the place of the two above. White has to be above black. No two readings at one level may be more than a hundredth of white minus black apart. And no reading may be more than that below one at any lower level.
+**Four limits** take the place of the two above.
+- White has to be above black.
+- No two readings at one level may be more than a hundredth of white minus black apart.
+- No reading may be more than that below one at any lower level.
+- If the highest measured level below 1023 is 768 or more, its average has to be at least a quarter of the way from black to white. That catches a white of 1204 that was typed for 120.4.
+
+These mistakes still get through, and give wrong registers with no warning:
+- a smaller slip in white, such as 220.4 for 120.4
+- any white that's too high, if nothing from 768 to 1022 is measured
+- dark readings that are wrong by less than a hundredth of the range
 
 ## Going back
 With `--backup FILE`, the old registers are copied to FILE just before the register file is replaced. It works with or without `--gamma`, and you can use the same name each time:
@@ -84,7 +93,7 @@ The proofs assume that the curve's file doesn't change while it's read. They rel
 
 **The limits.**
 - Without `--gamma`, a curve is only accepted if it's within both limits.
-- With `--gamma`, the readings pass just when both ends are there and they're within all three limits.
+- With `--gamma`, the readings pass just when both ends are there and they're within all four limits.
 - If readings are turned away for a limit, they really break it. Disagreement is found at the lowest level that has any.
 - A fall's message has the largest fall, with two measured levels and their own readings. Ties are broken as NOTES.md says.
 
@@ -118,7 +127,7 @@ The proofs assume that the curve's file doesn't change while it's read. They rel
 ## What's only tested
 - The half-precision arithmetic, against a model in whole numbers and one in Python. Rounding is tried at every half and every tie, and each operation on every two halves from 0 to 1023. Nothing can show that real hardware agrees.
 - That a valid file is accepted, and that a bad line's number is right.
-- Which problem is reported if there are several, and the messages for a dim white, a white that isn't above black, readings that disagree and a file that won't be replaced.
+- Which problem is reported if there are several, and the messages for a dim white, a white that isn't above black or is too high, readings that disagree and a file that won't be replaced.
 - The shades' values, and which gammas are accepted. Whole calibrations of made-up panels are compared with a model in exact fractions.
 - That the search finds a fit if its candidates have one. It's compared with a plain search, which lists its own candidates, on short curves both dark and bright, and on three whole gamma curves on each side of the point where they stop fitting. It's also tried on whole curves with a fit hidden in them, and on dim and falling ones that the command wouldn't accept. That it takes the least squared error is only tested on the short ones.
 - Telling a file that holds registers from one that doesn't, and that no register file is refused by mistake.

@@ -156,6 +156,16 @@ pub fn Readings.above_black(self, level: Level) -> Integer {
   total.sum.mul_int(black.count).sub(black.sum.mul_int(total.count))
 }
 
+// Returns the level's and white's heights above black, on one scale.
+pub fn Readings.share_of_white(self, level: Level) -> (Integer, Integer) {
+  proved require @unit is :brightness
+
+  (
+    @above_black(level).mul_int(@totals[top_level].count),
+    @above_black(top_level).mul_int(@totals[level].count),
+  )
+}
+
 // Joins the measured levels with straight lines.
 pub fn Readings.curve(self) -> Curve {
   proved require @unit is :codes

@@ -5,10 +5,11 @@ import ./correction { correction, is_correction, is_rising }
 import ./curve { BadLine, Curve, Readings, Unit }
 import ./meaning {
   agrees_below, disagrees_at, has_contrast, has_ends, holds_up, is_bright, is_curve_of,
-  is_largest_fall, is_plausible, lines_of, range_at,
+  is_far_below_white, is_largest_fall, is_plausible, lines_of, range_at,
 }
 import ./plausibility {
-  DimWhite, Disagreement, Fall, NoContrast, check_brightness, has_dim_white, largest_fall,
+  DimWhite, Disagreement, Fall, HighWhite, NoContrast, check_brightness, has_dim_white,
+  largest_fall,
 }
 import ./shades { Gamma, shades_of }
 
@@ -70,6 +71,14 @@ pub fn read(path: Path?, gamma: Gamma?) -> Curve {
     any io.reader_or_stdin(opened) returned input {
       opened == path and every contents: List<u8> {
         if io.holds(input.name, contents) { is_largest_fall(fall, lines_of(contents), unit) }
+      }
+    }
+  }
+
+  claim if fails HighWhite { level } {
+    gamma is not none and any io.reader_or_stdin(opened) returned input {
+      opened == path and every contents: List<u8> {
+        if io.holds(input.name, contents) { is_far_below_white(lines_of(contents), level) }
       }
     }
   }

@@ -14,7 +14,7 @@ import ./controller { Registers }
 import ./curve { Curve, MissingEnd }
 import ./curve_file { BadFile }
 import ./image
-import ./plausibility { DimWhite, Disagreement, Fall, NoContrast, min_white }
+import ./plausibility { DimWhite, Disagreement, Fall, HighWhite, NoContrast, min_white }
 import ./register_file
 import ./report
 import ./search
@@ -166,6 +166,7 @@ fn read_curve(file: cli.FileOrDash, gamma: Gamma?) -> (io.Stat?, Curve) fails Fa
         (from, to) = (fall.from.without_exponent(), fall.to.without_exponent())
         "the curve falls {levels}: it reads {from} and then {to}"
       }
+      HighWhite(found) => "white is too far above level {found.level}"
       DimWhite(_) => "white is below {min_white}: scale the readings so that white is 1023"
       io.Error(error) => "{error}"
     }

@@ -5,7 +5,7 @@ import ./curve { MissingEnd, Readings, Unit }
 import ./digits { exact_digits }
 import ./meaning {
   agrees_below, digits_of, disagrees_at, fall_between, has_contrast, has_ends, holds_up, is_bright,
-  is_largest_fall, is_plausible, limit_of, range_at,
+  is_far_below_white, is_largest_fall, is_plausible, limit_of, range_at,
 }
 
 // Falls are worked out in decimal, since in floats 16.1 - 6.1 is more than 10.
@@ -13,6 +13,9 @@ type Digits = Decimal(15)
 
 const max_fall: Digits = 10
 pub const min_white = 512.0
+
+// From this level up, no real panel is less than a quarter of the way from black to white.
+const first_bright_level = 768
 
 // The highest reading at the first level, and the lowest at the second.
 pub data Fall { first: Level, second: Level, from: F64, to: F64 }
@@ -23,6 +26,9 @@ pub data DimWhite {}
 pub data NoContrast {}
 
 pub data Disagreement { level: Level }
+
+// White is too far above this level, which is the highest other one that was measured.
+pub data HighWhite { level: Level }
 
 // Returns the digits that the reading prints as. A code that has more than fifteen places is too
 // small to fall from, and rounding it down never moves a fall to it across the limit.
@@ -126,8 +132,28 @@ pub fn has_dim_white(readings: Readings) -> Bool {
   readings.measured[top_level] is some(white) and white.low < min_white
 }
 
+// A white that's read once and mistyped too high neither falls nor disagrees, so it's held to the
+// level that's measured next below it.
+fn check_white(readings: Readings) fails HighWhite {
+  spec lines = readings.lines
+
+  proved require readings.unit is :brightness and has_ends(lines)
+  claim if succeeds {
+    every level in 0..1024 { not is_far_below_white(lines, level) }
+  }
+
+  claim if fails HighWhite { level } { is_far_below_white(lines, level) }
+
+  level = readings.measured[..top_level].find_last_where(range => range is not none) else never
+  if level < first_bright_level { return }
+
+  (height, whole) = readings.share_of_white(level)
+  if height.mul_int(4).compare(whole) < 0 { fail HighWhite { level } }
+}
+
 // Fails with the first thing that's wrong with readings of brightness.
-pub fn check_brightness(readings: Readings) fails MissingEnd | NoContrast | Disagreement | Fall {
+pub fn check_brightness(readings: Readings)
+    fails MissingEnd | NoContrast | Disagreement | Fall | HighWhite {
   spec lines = readings.lines
 
   proved require readings.unit is :brightness
@@ -142,6 +168,10 @@ pub fn check_brightness(readings: Readings) fails MissingEnd | NoContrast | Disa
     agrees_below(lines, 1024) and is_largest_fall(fall, lines, :brightness)
   }
 
+  claim if fails HighWhite { level } {
+    agrees_below(lines, 1024) and holds_up(lines, :brightness) and is_far_below_white(lines, level)
+  }
+
   readings.check_ends()
   if readings.above_black(top_level).compare(Integer.from_int(0)) <= 0 { fail NoContrast {} }
 
@@ -153,4 +183,5 @@ pub fn check_brightness(readings: Readings) fails MissingEnd | NoContrast | Disa
   }
 
   if largest_fall(readings) is some(fall) { fail fall }
+  check_white(readings)
 }

@@ -72,6 +72,7 @@ fn problem_with(text: Str) -> Text {
       NoContrast(_) => "no contrast"
       Disagreement(found) => "disagree at {found.level}"
       Fall(fall) => "{fall.first} to {fall.second}"
+      HighWhite(found) => "above {found.level}"
     }
   }
 
@@ -99,6 +100,15 @@ test problem_with {
   "0 0;5 5e-20;6 4.9e-20;1023 1e-19"             => "fine"
   "0 0;5 5e-20;6 4.89e-20;1023 1e-19"            => "5 to 6"
   "0 0;5 101.1;1023 100"                         => "5 to 1023"
+  "0 0;767 1;1023 100"                           => "fine"
+  "0 0;768 24.999999999999996;1023 100"          => "above 768"
+  "0 0;768 1;1022 25;1023 100"                   => "fine"  // Only the highest level counts.
+  "0 0;768 25;1022 24.5;1023 100"                => "above 1022"
+  "0 0.1;800 0.3;1023 0.9"                       => "fine"  // In floats, it's under a quarter.
+  "0 1e-300;800 25;1023 100"                     => "above 800"
+  "0 0;800 24.5;800 25.25;800 25.25;1023 100"    => "fine"
+  "0 0;800 25;1023 99.9;1023 99.9;1023 100.21"   => "above 800"
+  "0 0;5 30;800 20;1023 100"                     => "5 to 800"
 }
 
 type Bright = Int where 768 <= it <= 1022
@@ -117,5 +127,5 @@ test "a slipped point in white is caught on any panel that has another bright re
   }
 
   expect problem_with("{text};1023 1204{unit}") == "fine"
-  expect problem_with("{text};1023 {each("12040", "120400")}{unit}") != "fine"
+  expect problem_with("{text};1023 {each("12040", "120400")}{unit}").starts_with("above")
 }

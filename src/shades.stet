@@ -39,9 +39,7 @@ fn shade_at(readings: Readings, level: Level, gamma: Gamma) -> Shade {
   claim if level == 0 { result == 0 }
   claim if level == 1023 { result >= white }
 
-  // These are the level's and white's heights above black, on one scale.
-  height = readings.above_black(level).mul_int(readings.totals[top_level].count)
-  whole = readings.above_black(top_level).mul_int(readings.totals[level].count)
+  (height, whole) = readings.share_of_white(level)
   if height.negative or height.is_zero() { return 0 }
 
   fraction = height.divide_to_float(whole) else panic("white is above black")
