@@ -1,10 +1,11 @@
 // These tests run the real main on a simulated machine.
 import codec
+import file_details
 import sha256
 import sim
 import server/scenarios {
-  CommandResult, check_all_or_nothing, power_loss, read_file, run_command, start_command,
-  write_file,
+  CommandResult, check_all_or_nothing, power_loss, read_file, run_command, set_disk_fault,
+  start_command, write_file,
 }
 
 // A curve that climbs from 512 to 1016 in steps, with a corner at each of these levels. Only one
@@ -584,6 +585,35 @@ test "that's reported last, and only if the register file exists" with scenarios
     expect run_command("--backup good tight good")
       == failure(2, "good isn't a register file, so it won't be replaced")
     expect run_command("--backup new.hex tight new.hex").exit_code == 0
+  })
+}
+
+const copy_note = "last.hex now holds the registers from before this run\n"
+
+test "a read-only register file doesn't cost the backup" with scenarios {
+  earlier: Text? = each(none, old_registers.replace("5440", "5441"))
+  with_tool(() => {
+    if earlier is some(contents) { write_file("last.hex", contents) }
+    file_details.chmod("old.hex", 0o444)
+
+    result = run_command("--backup last.hex tight old.hex")
+    expect read_file("old.hex") == old_registers and read_file("last.hex") == earlier
+    expect result.stdout.contains("\nEvery level is within one code.")
+    expect CommandResult { ..result, stdout: "" }
+      == failure(3, "can't write the registers: \"old.hex\": access is denied")
+  })
+}
+
+test "a save that fails after the backup says what the backup holds" with scenarios {
+  with_tool(() => {
+    set_disk_fault(:error_after(2))  // The backup syncs its file and then its folder.
+    result = run_command("--backup last.hex tight old.hex")
+    set_disk_fault(:ok)
+
+    expect read_file("old.hex") == old_registers and read_file("last.hex") == old_registers
+    expect result.exit_code == 3
+    expect result.stderr.starts_with("gamma-knots: can't write the registers: ")
+    expect result.stderr.ends_with("; {copy_note}")
   })
 }
 
