@@ -242,6 +242,12 @@ fn run(options: Options) fails Failure {
       and message == "no registers were written: {name} {miss}{report.readings_text(span, judged)}"
   }
 
+  // Whatever goes wrong once the backup has been replaced, the message says that it has.
+  claim if fails Failure { message, .. } and backup.write returned _ {
+    options.backup is some(file)
+      and message.ends_with("{file.text()} now holds the registers from before this run")
+  }
+
   (origin, curve) = read_curve(options.curve, options.gamma)
   check_register_file(origin, options.registers)
   if options.backup is some(file) { check_backup(options.registers, file) }

@@ -4,8 +4,8 @@ import file_details
 import sha256
 import sim
 import server/scenarios {
-  CommandResult, check_all_or_nothing, power_loss, read_file, run_command, set_disk_fault,
-  start_command, write_file,
+  CommandResult, check_all_or_nothing, main_host, power_loss, read_file, run_command,
+  set_disk_fault, start_command, write_file,
 }
 
 // A curve that climbs from 512 to 1016 in steps, with a corner at each of these levels. Only one
@@ -617,6 +617,46 @@ test "a save that fails after the backup says what the backup holds" with scenar
   })
 }
 
+test "no permissions can cost the backup, unless the registers are replaced" with scenarios {
+  set_time_limit(120s)
+
+  (file_mode, folder_mode) = (each(0o644, 0o600, 0o444, 0o400, 0o466), each(0o755, 0o555))
+  earlier = old_registers.replace("5440", "5441")
+  with_tool(() => {
+    write_file("last.hex", earlier)
+    write_file("panel/old.hex", old_registers)
+    file_details.make_symlink("panel/old.hex", "link")
+    file_details.chmod("panel/old.hex", file_mode)
+    file_details.chmod("panel", folder_mode)
+
+    result = run_command("--backup last.hex tight {each("panel/old.hex", "link")}")
+    if (file_mode & folder_mode & 0o200) != 0 {
+      expect result.exit_code == 0 and read_file("last.hex") == old_registers
+    } else {
+      expect result.exit_code == 3 and read_file("last.hex") == earlier
+      expect read_file("panel/old.hex") == old_registers and not result.stderr.contains("last.hex")
+    }
+  })
+}
+
+test "whichever call fails, the message ends with the copy just when it's there" with scenarios {
+  set_time_limit(300s)
+
+  calls_before = each(0..=90)
+  earlier = old_registers.replace("5440", "5441")
+  with_tool(() => {
+    write_file("last.hex", earlier)
+    main_host().edit_disk(disk => { disk.failing_calls = [calls_before] })
+    result = run_command("--backup last.hex tight old.hex")
+    unmet = main_host().edit_disk(disk => replace(edit disk.failing_calls, []))
+    if calls_before == 90 { expect not unmet.is_empty() }  // So no call was left out.
+
+    has_copy = read_file("last.hex") == old_registers
+    expect has_copy or (read_file("last.hex") == earlier and read_file("old.hex") == old_registers)
+    expect result.stderr.ends_with("; {copy_note}") == (has_copy and result.exit_code != 0)
+  })
+}
+
 test "whatever fails, the old registers are whole in one of the two files" with scenarios {
   set_time_limit(300s)  // Each fault runs a whole search.
 
@@ -680,6 +720,7 @@ test "measurements that are put in the register file during the backup are kept"
     } else {
       expect result.exit_code == 2 and read_file("old.hex") == stairs()
       expect (read_file("last.hex") else old_registers) == old_registers
+      expect result.stderr.ends_with(copy_note) == (read_file("last.hex") is not none)
     }
   })
 }
