@@ -18,6 +18,7 @@
 11. When I'm told that the curve falls, both levels were measured, and their readings really fall by that much.
 12. The correction starts at 0, never falls from one level to the next, and never passes 1023, however noisy the readings are.
 13. With `--backup FILE`, however a run ends, even in a power cut, the registers that I had are whole in the register file or in FILE.
+14. A read-only register file never costs me my backup, and a run that fails after it has put the copy in FILE tells me so.
 
 ## Other rules
 - The controller computes `y0 + ((x - x0) / (x1 - x0)) * (y1 - y0)`, with each of the six operations rounded to half precision, ties to even, and nothing fused. A level that equals a knot's input gives that knot's output.
@@ -47,4 +48,6 @@
 - A backup is only made when passing registers are about to replace different ones. In any other run it doesn't matter what FILE holds or whether it can be written, so long as it isn't the register file.
 - FILE has to be new, empty or a file of registers. A device, a pipe or a name such as `/dev/stdout` wouldn't keep the copy, so it's a backup that can't be written. So is a FILE that only becomes the register file during the run.
 - A register file that's named as `/dev/fd/3` or the like is backed up if that leads to a file of registers.
-- The register file's second check comes after the backup. If that check or the save then fails, FILE already has the old registers, and the earlier backup is gone.
+- Whether the register file can be written is asked just before the copy, and after FILE's own checks. Anything that stops a save from starting leaves FILE alone, such as an owner that can't be kept. For a name such as `/dev/fd/3`, it's the file's permissions that count.
+- The register file's second check comes after the backup. If that check or the save then fails, even for a `chmod` that has come in between, the earlier backup is gone, and the message says what FILE holds.
+- It says so too if the copy reached FILE but couldn't be synced. If a failing disk hides whether it did, the message ends `can't tell whether FILE now holds the registers from before this run`.

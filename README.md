@@ -80,6 +80,8 @@ If the new calibration looks worse, copy the backup over the register file, and 
 FILE has just one set of registers, so go back before you try another calibration.
 - FILE is left alone if the register file is new, empty or a device, or after a refusal or bad input. It's also left alone if the new registers are the same as the old, so running a command twice doesn't cost you the backup.
 - If the copy can't be written, the register file stays as it was, and the run exits with 3 after its report. That includes a FILE that's a device, or that holds anything but registers, so a slip in the name can't destroy measurements.
+- If the register file or its folder is read-only, FILE stays as it was, and the run exits with 3 after its report.
+- If a run fails for another reason, such as a full disk, and has left the copy in FILE, its message ends like this: `tmp/last.hex now holds the registers from before this run`.
 - If FILE is the register file, by any name, that's bad input.
 
 However a run ends, even in a power cut, the registers that you had are whole in one of the two files. The exception is a run that writes the same registers again, and so makes no copy, to a file that can't be replaced safely: one on a disk with no journal, such as FAT, or one that's named as `/dev/fd/3` is. If that's cut off, run it again to get them back.
@@ -120,7 +122,8 @@ The proofs assume that the curve's file doesn't change while it's read. They rel
 **The backup.** The proofs cover when the copy is asked for, with what bytes and for which file. That the step which writes it really puts those bytes in that file is only tested.
 - With `--backup`, registers that are found in the register file are only replaced by different ones after a copy of them to FILE has reported success.
 - If the backup fails, the run exits with 3 and the new registers aren't saved.
-- A copy is only asked for with `--backup`, once different registers have passed. FILE has first been seen not to be the register file, and not to be a file that holds anything but registers.
+- A copy is only asked for with `--backup`, once different registers have passed. FILE has first been seen not to be the register file, and not to be a file that holds anything but registers. The check that the register file can be written has passed too.
+- If a run fails after the copy has reported success, its message ends by saying what FILE now holds.
 
 **Panics.** The program's own code can only panic if the table formatter returns more lines than it was given rows, if the standard library's decimal for a reading is missing, if a shade doesn't come out as a number from 0 to 1034, or if a count of lines or readings overflows.
 
@@ -134,5 +137,6 @@ The proofs assume that the curve's file doesn't change while it's read. They rel
 - Printing the report and the refusal: the tables, the marks, the three worst spans, the readings to take again, and rounding errors to three places. So is that nothing is saved if the report can't be printed.
 - That a crash, a power cut or a failing disk leaves the old register file or the new one. Each such fault is tried at each file operation. This doesn't hold on a disk with no journal, such as FAT, or for a name such as `/dev/fd/3`.
 - That FILE gets the old registers, byte for byte.
+- That a register file or folder that's read-only is noticed, and that the message names a copy which reached FILE though its write failed. Each file call is failed in turn.
 - That with `--backup`, each of those faults leaves the old registers in the register file or in FILE, and that running a command twice at once keeps the backup.
 - That a backup which would be the register file is bad input, that a device is refused as one, and that none is refused by mistake.

@@ -12,7 +12,7 @@ test "the old registers go to a backup that's new, is empty or has earlier ones"
   earlier: List<u8>? = each(none, List<u8>(), registers(0), registers(2))
   if earlier is some(contents) { Fs.files["backup"] = contents }
 
-  keep("output", registers(2), "backup")
+  expect keep("output", registers(2), "backup")
   expect io.read("backup") == registers(1) and io.read("output") == registers(1)
 }
 
@@ -25,7 +25,8 @@ test "the backup is left alone if no registers would be lost" {
   before = copy Fs.files
 
   output: Path = each("new", "empty", "same", "other", "/dev/null")
-  keep(output, registers(2), each("backup", "unmade", "missing/backup", "notes", "/dev/null"))
+  backup: Path = each("backup", "unmade", "missing/backup", "notes", "/dev/null")
+  expect not keep(output, registers(2), backup)
   expect Fs.files == before
 }
 
@@ -52,4 +53,19 @@ test "a full disk leaves the earlier backup" {
   Fs.free_bytes = each(0, 100)
   expect keep("output", registers(2), "backup") fails io.Error { reason: :full, .. }
   expect io.read("backup") == registers(0)
+}
+
+test "however long the disk fails, a copy is never left without a word or reported falsely" {
+  Fs.files["output"] = registers(1)
+  Fs.files["backup"] = registers(0)
+  Fs.failing_calls = [each(0..60)] + List.filled(each(0, 1, 2, 20), 0)
+
+  says_copied: Bool? = keep("output", registers(2), "backup") catch e {
+    if e is CopyLeft { is_certain: false, .. } { none } else { e is CopyLeft(_) }
+  }
+
+  expect Fs.files["output"] == registers(1)
+  if says_copied is some(is_copied) {
+    expect Fs.files["backup"] == registers(if is_copied { 1 } else { 0 })
+  }
 }

@@ -9,7 +9,7 @@ import cli
 import io
 import system
 import terminal
-import ./backup { Obstacle }
+import ./backup { CopyLeft, Obstacle, Unreplaceable }
 import ./controller { Registers }
 import ./curve { Curve, MissingEnd }
 import ./curve_file { BadFile }
@@ -104,6 +104,13 @@ claim before backup.write(path, _) {
     }
 }
 
+// Earlier registers aren't given up for a save that's known to be hopeless.
+claim before backup.write(_, _) {
+  any cli.read<Options>(_, _, _, _, _) returned options {
+    register_file.check_writable(options.registers.path()) returned _
+  }
+}
+
 // A refusal is about the curve that was named, just as an approval is.
 claim before verdict.approve(_, curve) {
   any cli.read<Options>(_, _, _, _, _) returned options {
@@ -129,7 +136,7 @@ claim before verdict.approve(registers, curve) {
   }
 }
 
-claim never uses files except [files.read, io.save, backup.write]
+claim never uses files except [files.read, io.save, backup.write, register_file.check_writable]
 
 // Fits sixteen half-precision gamma knots to a measured curve, and writes them as hex.
 data Options {
@@ -211,15 +218,34 @@ fn print_report(registers: Registers, curve: Curve) fails Failure {
   }
 }
 
-fn keep_backup(output: cli.File, hex: [u8], file: cli.File) fails Failure {
+fn unsaved(cause: io.Error) -> Failure {
+  Failure { exit: :not_written, message: "can't write the registers: {cause}" }
+}
+
+fn describe_copy(file: cli.File) -> Text {
+  "{file.text()} now holds the registers from before this run"
+}
+
+// Returns whether the registers were copied.
+fn keep_backup(output: cli.File, hex: [u8], file: cli.File) -> Bool fails Failure {
   backup.keep(output.path(), hex, file.path()) catch e {
     reason = match e {
       Obstacle(obstacle) => "{file.text()} {obstacle.message}"
+      Unreplaceable { cause } => fail unsaved(cause)
+      CopyLeft { cause, is_certain: true } => "{cause}; {describe_copy(file)}"
+      CopyLeft { cause, is_certain: false } => "{cause}; can't tell whether {describe_copy(file)}"
       io.Error(error) => "{error}"
     }
 
     fail Failure { exit: :not_written, message: "can't write the backup: {reason}" }
   }
+}
+
+fn save_registers(origin: io.Stat?, output: cli.File, hex: [u8]) fails Failure {
+  // The file may have been written to since it was first checked, even by the report.
+  if not register_file.is_stream(output.path()) { check_register_file(origin, output) }
+
+  io.save(output.path(), hex) catch e { fail unsaved(e) }
 }
 
 fn run(options: Options) fails Failure {
@@ -260,15 +286,13 @@ fn run(options: Options) fails Failure {
   }
 
   hex = image.encode(approved)
-  if options.backup is some(file) { keep_backup(options.registers, hex, file) }
-
-  // The file may have been written to since it was first checked, even by the report.
-  if not register_file.is_stream(options.registers.path()) {
-    check_register_file(origin, options.registers)
+  var ending = ""
+  if options.backup is some(file) and keep_backup(options.registers, hex, file) {
+    ending = "; {describe_copy(file)}"
   }
 
-  io.save(options.registers.path(), hex) catch e {
-    fail Failure { exit: :not_written, message: "can't write the registers: {e}" }
+  save_registers(origin, options.registers, hex) catch failure {
+    fail Failure { ..failure, message: failure.message + ending }
   }
 }
 

@@ -629,12 +629,14 @@ test "no permissions can cost the backup, unless the registers are replaced" wit
     file_details.chmod("panel/old.hex", file_mode)
     file_details.chmod("panel", folder_mode)
 
-    result = run_command("--backup last.hex tight {each("panel/old.hex", "link")}")
+    name = each("panel/old.hex", "link")
+    result = run_command("--backup last.hex tight {name}")
     if (file_mode & folder_mode & 0o200) != 0 {
       expect result.exit_code == 0 and read_file("last.hex") == old_registers
     } else {
       expect result.exit_code == 3 and read_file("last.hex") == earlier
-      expect read_file("panel/old.hex") == old_registers and not result.stderr.contains("last.hex")
+      expect read_file("panel/old.hex") == old_registers
+      expect result.stderr.ends_with("can't write the registers: \"{name}\": access is denied\n")
     }
   })
 }

@@ -140,6 +140,34 @@ for file in soft-link hard-link pipe loop . c/x /dev/null /dev/stdout /dev/stder
   expect_exit 0 "$PROGRAM" --backup "$file" flat.txt panel.hex 3> empty
 done
 
+# Runs a command that's bound by files' modes, as an ordinary user is.
+unprivileged() {
+  if [ "$(id -u)" = 0 ]; then
+    setpriv --inh-caps=-dac_override --bounding-set=-dac_override "$@"
+  else
+    "$@"
+  fi
+}
+
+# Registers that are read-only don't cost the backup, however they're named.
+cp old.hex protected.hex
+chmod 444 protected.hex
+ln -s protected.hex protected-link
+if unprivileged test ! -w protected.hex; then
+  for name in protected.hex protected-link /dev/fd/3; do
+    expect_exit 3 unprivileged "$PROGRAM" flat.txt "$name" 3< protected.hex
+    expect_text err 'access is denied'
+    mv err plain-err
+
+    cp line.hex last.hex
+    expect_exit 3 unprivileged "$PROGRAM" --backup last.hex flat.txt "$name" 3< protected.hex
+    expect_text out 'Every level'
+    cmp err plain-err
+    cmp last.hex line.hex
+    cmp protected.hex old.hex
+  done
+fi
+
 # The backup can't be the register file, by any name.
 cp old.hex panel.hex
 ln panel.hex panel-hard
