@@ -604,6 +604,19 @@ test "a read-only register file doesn't cost the backup" with scenarios {
   })
 }
 
+test "with a backup, the same registers needn't be writable" with scenarios {
+  with_tool(() => {
+    first = run_command("--backup last.hex tight old.hex")
+    written = read_file("old.hex")
+    file_details.chmod("old.hex", 0o444)
+    file_details.chmod("last.hex", 0o444)
+
+    expect first.exit_code == 0 and run_command("--backup last.hex tight old.hex") == first
+    expect read_file("old.hex") == written and read_file("last.hex") == old_registers
+    expect run_command("tight old.hex").exit_code == 3  // Without one, they're still saved.
+  })
+}
+
 test "a save that fails after the backup says what the backup holds" with scenarios {
   with_tool(() => {
     set_disk_fault(:error_after(2))  // The backup syncs its file and then its folder.

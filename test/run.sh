@@ -140,6 +140,14 @@ for file in soft-link hard-link pipe loop . c/x /dev/null /dev/stdout /dev/stder
   expect_exit 0 "$PROGRAM" --backup "$file" flat.txt panel.hex 3> empty
 done
 
+# The same registers aren't saved again, so a write that's cut off can't lose them.
+rm -f last.hex
+cp line.hex panel.hex
+expect_exit 0 sh -c \
+  'prlimit --fsize=100 "$PROGRAM" --backup last.hex line.txt /dev/fd/3 3<> panel.hex > /dev/null'
+cmp panel.hex line.hex
+test ! -e last.hex
+
 # Runs a command that's bound by files' modes, as an ordinary user is.
 unprivileged() {
   if [ "$(id -u)" = 0 ]; then
