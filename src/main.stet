@@ -60,16 +60,14 @@ claim before io.save(path, _, _) {
     or after verdict.approve(_, _) returned _ { register_file.may_replace(path) returned true }
 }
 
-// With --backup, registers are only replaced by different ones once the named backup has them.
-claim before io.save(path, hex, _) {
+// With --backup, registers are only written over once the named backup has them, since a save can
+// be cut off whatever it's writing.
+claim before io.save(path, _, _) {
   any cli.read<Options>(_, _, _, _, _) returned options {
     path == options.registers.path()
       and if options.backup is some(file) {
         any register_file.registers_in(from) returned found {
-          from == path
-            and if found is some(held) and held != hex {
-              backup.write(file.path(), held) returned _
-            }
+          from == path and if found is some(held) { backup.write(file.path(), held) returned _ }
         }
       }
   }
