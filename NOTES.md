@@ -1,8 +1,7 @@
 # Notes
 
 ## Open questions
-- Should `--backup FILE` replace a FILE that holds something other than registers? It was asked to replace whatever is there, but a slip in the name could then destroy measurements. For now rules 8 and 9 win: such a FILE is kept, and counts as a backup that can't be written.
-- Should a run with `--backup` skip the save if the new registers are the same as the old? It saves them again, as it does without the option, and makes no copy. So on a disk such as FAT, or through a name such as `/dev/fd/3`, rule 13 can fail if that save is cut off, until the command is run again.
+None.
 
 ## Rules that must always hold
 1. The knots' inputs, as the registers hold them, are strictly increasing, so no span is empty or reversed.
@@ -17,7 +16,7 @@
 10. No registers are written for a curve that falls by more than 10 codes, or whose white is below 512. With `--gamma`, none are written if white isn't above black, if the readings disagree at a level or fall by more than a hundredth of white minus black, or if the highest measured level below 1023 is 768 or more and averages less than a quarter of the way from black to white. No other curve is turned away for those reasons.
 11. When I'm told that the curve falls, both levels were measured, and their readings really fall by that much.
 12. The correction starts at 0, never falls from one level to the next, and never passes 1023, however noisy the readings are.
-13. With `--backup FILE`, however a run ends, even in a power cut, the registers that I had are whole in the register file or in FILE.
+13. With `--backup FILE`, however a run ends, even in a power cut, the registers that I had are whole in the register file or in FILE. That doesn't cover my own redirecting of the report onto the register file.
 14. A read-only register file never costs me my backup, and a run that fails after it has put the copy in FILE tells me so.
 
 ## Other rules

@@ -24,7 +24,7 @@ A smaller fall isn't noticed, and nor are wrong units with a white from 512 to 1
 
 Errors near one code are normal, since a gamma of 2.2 needs most of that room. Some curves bend too much for sixteen knots however well they're measured, as a gamma of 1/2.2 does near black. The tool can't tell a stray reading from a real bump, and follows it if it has knots to spare. Following one can also leave too few knots for good readings elsewhere, so if a span measures the same again, look for a stray reading outside it.
 
-It exits with 0 if the registers were written, 1 if it refused, 2 for bad input or arguments, and 3 if it couldn't write. A run usually takes about 0.2 s on four cores. The slowest that we've found is a dim, straight curve with a jump near its top level, which takes about 15 s on four cores and 50 s on one.
+It exits with 0 if the registers were written (or with `--backup`, were already there), 1 if it refused, 2 for bad input or arguments, and 3 if it couldn't write. A run usually takes about 0.2 s on four cores. The slowest that we've found is a dim, straight curve with a jump near its top level, which takes about 15 s on four cores and 50 s on one.
 
 ## Calibrating a panel
 Without `--gamma` the tool copies a curve. With `--gamma G`, where G is from 1 to 3, it works out the correction that brings the panel to that gamma, and fits the knots to that.
@@ -78,13 +78,14 @@ If the new calibration looks worse, copy the backup over the register file, and 
     cp tmp/last.hex tmp/panel.hex
 
 FILE has just one set of registers, so go back before you try another calibration.
-- FILE is left alone if the register file is new, empty or a device, or after a refusal or bad input. It's also left alone if the new registers are the same as the old, so running a command twice doesn't cost you the backup.
+- FILE is left alone if the register file is new, empty or a device, or after a refusal or bad input.
+- If the register file already holds exactly the new registers, neither file is written, even if they're read-only, and the run exits with 0. So running a command twice doesn't cost you the backup.
 - If the copy can't be written, the register file stays as it was, and the run exits with 3 after its report. That includes a FILE that's a device, or that holds anything but registers, so a slip in the name can't destroy measurements.
 - If the register file or its folder is read-only, FILE stays as it was, and the run exits with 3 after its report.
 - If a run fails for another reason, such as a full disk, and has left the copy in FILE, its message ends like this: `tmp/last.hex now holds the registers from before this run`.
 - If FILE is the register file, by any name, that's bad input.
 
-However a run ends, even in a power cut, the registers that you had are whole in one of the two files. The exception is a run that writes the same registers again, and so makes no copy, to a file that can't be replaced safely: one on a disk with no journal, such as FAT, or one that's named as `/dev/fd/3` is. If that's cut off, run it again to get them back.
+However a run ends, even in a power cut, the registers that you had are whole in one of the two files. That doesn't cover redirecting the report onto the register file yourself.
 
 ## What's proved
 The proofs assume that the curve's file doesn't change while it's read. They rely on the standard library to turn digits into numbers, and numbers into digits.
@@ -117,10 +118,10 @@ The proofs assume that the curve's file doesn't change while it's read. They rel
 - All that's saved, apart from a backup, is the exact hex of registers that passed for your curve. It only goes to the register file that you named.
 - If you named the curve's file, the register file was first seen to be a different one.
 - A file is only replaced once it's been seen to be empty or to hold registers. That's checked after the verdict and any backup, unless the registers go to standard output or standard error, when it's only checked at the start. Another program could still change the file just after the check.
-- Registers that pass are always sent to be saved, unless the backup or that last check fails. A run with valid arguments exits with 0 just when the save worked.
+- Registers that pass are always sent to be saved, unless the backup or that last check fails, or `--backup` finds them in the register file already. A run with valid arguments exits with 0 just when the save worked or they were found there.
 
 **The backup.** The proofs cover when the copy is asked for, with what bytes and for which file. That the step which writes it really puts those bytes in that file is only tested.
-- With `--backup`, registers that are found in the register file are only replaced by different ones after a copy of them to FILE has reported success.
+- With `--backup`, registers that are found in the register file are only written over after a copy of them to FILE has reported success. If they're the same as the new ones, neither file is written.
 - If the backup fails, the run exits with 3 and the new registers aren't saved.
 - A copy is only asked for with `--backup`, once different registers have passed. FILE has first been seen not to be the register file, and not to be a file that holds anything but registers. The check that the register file can be written has passed too.
 - If a run fails after the copy has reported success, its message ends by saying what FILE now holds.

@@ -16,12 +16,13 @@ pub data Unreplaceable { cause: io.Error }
 // the backup couldn't be read to find out, that isn't certain.
 pub data CopyLeft { cause: io.Error, is_certain: Bool }
 
+pub type Outcome = no_registers | same_registers | copied
+
 // Copies the registers in `output` to `backup`, unless there are none or they're the same as `hex`.
-// Returns whether it did.
-pub fn keep(output: Path, hex: [u8], backup: Path) -> Bool
+pub fn keep(output: Path, hex: [u8], backup: Path) -> Outcome
     fails Obstacle | Unreplaceable | CopyLeft | io.Error {
-  held = register_file.registers_in(output) else return false
-  if held == hex { return false }
+  held = register_file.registers_in(output) else return :no_registers
+  if held == hex { return :same_registers }
 
   if io.is_same_file(output, backup) { fail Obstacle.is_register_file }
   earlier = io.stat(backup)
@@ -38,7 +39,7 @@ pub fn keep(output: Path, hex: [u8], backup: Path) -> Bool
     fail cause
   }
 
-  true
+  :copied
 }
 
 // Unlike `io.save`, this refuses a name such as /dev/fd/3, which is written in place and not

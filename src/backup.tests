@@ -12,7 +12,7 @@ test "the old registers go to a backup that's new, is empty or has earlier ones"
   earlier: List<u8>? = each(none, List<u8>(), registers(0), registers(2))
   if earlier is some(contents) { Fs.files["backup"] = contents }
 
-  expect keep("output", registers(2), "backup")
+  expect keep("output", registers(2), "backup") is :copied
   expect io.read("backup") == registers(1) and io.read("output") == registers(1)
 }
 
@@ -25,8 +25,9 @@ test "the backup is left alone if no registers would be lost" {
   before = copy Fs.files
 
   output: Path = each("new", "empty", "same", "other", "/dev/null")
+  expected: Outcome = if output.display() == "same" { :same_registers } else { :no_registers }
   backup: Path = each("backup", "unmade", "missing/backup", "notes", "/dev/null")
-  expect not keep(output, registers(2), backup)
+  expect keep(output, registers(2), backup) == expected
   expect Fs.files == before
 }
 
@@ -60,7 +61,7 @@ test "however long the disk fails, a copy is never left without a word or report
   Fs.files["backup"] = registers(0)
   Fs.failing_calls = [each(0..60)] + List.filled(each(0, 1, 2, 20), 0)
 
-  says_copied: Bool? = keep("output", registers(2), "backup") catch e {
+  says_copied: Bool? = (keep("output", registers(2), "backup") is :copied) catch e {
     if e is CopyLeft { is_certain: false, .. } { none } else { e is CopyLeft(_) }
   }
 

@@ -224,8 +224,7 @@ fn describe_copy(file: cli.File) -> Text {
   "{file.text()} now holds the registers from before this run"
 }
 
-// Returns whether the registers were copied.
-fn keep_backup(output: cli.File, hex: [u8], file: cli.File) -> Bool fails Failure {
+fn keep_backup(output: cli.File, hex: [u8], file: cli.File) -> backup.Outcome fails Failure {
   backup.keep(output.path(), hex, file.path()) catch e {
     reason = match e {
       Obstacle(obstacle) => "{file.text()} {obstacle.message}"
@@ -285,8 +284,12 @@ fn run(options: Options) fails Failure {
 
   hex = image.encode(approved)
   var ending = ""
-  if options.backup is some(file) and keep_backup(options.registers, hex, file) {
-    ending = "; {describe_copy(file)}"
+  if options.backup is some(file) {
+    match keep_backup(options.registers, hex, file) {
+      :no_registers => {}
+      :same_registers => return  // They have no copy, so a save that's cut off could lose them.
+      :copied => ending = "; {describe_copy(file)}"
+    }
   }
 
   save_registers(origin, options.registers, hex) catch failure {
@@ -298,13 +301,29 @@ fn main() -> u8 {
   claim cli.read called
   claim after io.write_stdout(_) returned _ { verdict.approve called }
   claim after verdict.approve(_, _) returned _ {
-    io.save called or backup.keep failed _ or check_register_file failed _
+    io.save called
+      or backup.keep returned :same_registers
+      or backup.keep failed _
+      or check_register_file failed _
   }
 
   claim if verdict.approve failed _ { result == 1 and io.save never called }
   claim if backup.keep failed _ { result == 3 and io.save never called }
   claim if cli.read returned _ { (result == 1) == (verdict.approve failed _) }
-  claim if cli.read returned _ { (result == 0) == (io.save returned _) }
+  claim if cli.read returned _ {
+    (result == 0) == (io.save returned _ or backup.keep returned :same_registers)
+  }
+
+  // Then nothing is written, and the register file was seen to have the approved registers.
+  claim backup.keep never returned :same_registers
+    or (io.save never called
+      and backup.write never called
+      and any cli.read<Options>(_, _, _, _, _) returned given {
+        given.backup is not none and any register_file.registers_in(from) returned some(held) {
+          from == given.registers.path()
+            and any verdict.approve(registers, _) returned _ { image.holds(held, registers) }
+        }
+      })
 
   options = cli.read<Options>("gamma-knots") catch e { return cli.report(e) }
   run(options) catch failure {
