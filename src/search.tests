@@ -27,6 +27,12 @@ fn span_score(start: Knot, end: Knot, targets: [Target]) -> Score {
     error += (F64(start.output.to_f32()) + rise * F64(step) / F64(width) - target.middle()).powi(2)
   }
 
+  // The top level belongs to the last span, though it's on the knot that ends it.
+  top = targets.size - 1
+  if first + width == top and not is_close(F64(end.output.to_f32()), targets[top]) {
+    return (width * width, 0.0)
+  }
+
   (0, error)
 }
 
@@ -89,6 +95,13 @@ test "the path is as good on dark curves, where the candidates are dense" {
 
 test "the path is as good on generated curves" (seed: u16, black: u8, roughness: u8) {
   expect_best_path(dark(seed, 16 + seed % 16, F64(black), F64(roughness) / 32.0))
+}
+
+test "the misses are as narrow wherever readings disagree" (seed: u16, black: u8, place: u8) {
+  var targets = dark(seed, 16 + seed % 32, F64(black) + 2.0, F64(seed % 3))
+  edit target = targets[each(0, place % targets.size, targets.size - 1)]
+  target = Target { low: target.low - 1.1, high: target.high + 1.1 }
+  expect_best_path(targets)
 }
 
 fn expect_best_path(targets: [Target]) {
@@ -183,14 +196,18 @@ test "a dim curve is fitted" {
 }
 
 test "readings that are far apart at either end are refused, in a narrow span" {
-  (level, target) =
-    each((0, Target { low: 0.0, high: 512.0 }), (1023, Target { low: 512.0, high: 1023.0 }))
+  (level, target) = each(
+    (0, Target { low: 0.0, high: 512.0 }),
+    (0, Target { low: -1.0, high: 1.2 }),
+    (1023, Target { low: 512.0, high: 1023.0 }),
+    (1023, Target { low: 1021.8, high: 1024.0 }),
+  )
 
   var curve = curve_of(at => gamma(at, 2.2))
   curve.targets[level] = target
   expect approve(propose(curve), curve) fails Refusal { span }
     and span.first <= level <= span.last
-    and span.last - span.first < 100
+    and span.last - span.first <= 1
 }
 
 // A gamma curve with two readings at each level, which are `spread` codes either side of it.
