@@ -26,7 +26,7 @@ None.
 - Without `--gamma`, a level may be measured several times, and its error is the distance to the furthest of its readings.
 - The tool chooses inputs that are whole levels. It chooses outputs from 0 to 1023 that are multiples of an eighth of a code, or the half that's nearest the curve. A refusal means that no such knots fit, though finer ones might.
 - Of the knots that fit, it takes those with the least estimated squared error, which may not be those with the smallest worst error.
-- If none fit, the report is for the knots whose missing spans are narrowest, by the sum of their squared widths. The refusal names the span with the largest error.
+- If none fit, the report is for the knots whose missing spans are narrowest, by the sum of their squared widths. A width is the distance between two knots' inputs, and the last span misses if level 1023 does. The refusal names the span with the largest error.
 - When every level passes, the three spans with the largest errors are highlighted, but never one that's exact. Otherwise it's every span that misses. On a terminal they're in reverse video too.
 - Without `--gamma`, a curve that's accepted is taken as it's measured. It needn't rise, and a stray reading is followed if there are knots to spare. Stray readings aren't listed.
 - Of equal falls, the one that's named has the lowest second level, and then the highest first level. Its readings are the highest at the first level and the lowest at the second.

@@ -119,21 +119,7 @@ test "a refusal names the span, and writes nothing" with scenarios {
   })
 }
 
-const white_miss = "span 14 (levels 1022-1023) is off by 1.200 at level 1023"
-
 test "if only white misses, only the last two levels have to be measured again" with scenarios {
-  set_time_limit(120s)
-
-  with_tool(() => {
-    refused = run_command("- new.hex", input: "0 0\n1022 1022\n1023 1021.8\n1023 1024\n")
-    expect CommandResult { ..refused, stdout: "" }
-      == failure(1, "no registers were written: {white_miss}")
-    expect refused.stdout.ends_with("Measure these spans again:\n  {white_miss}\n")
-    expect read_file("new.hex") is none
-  })
-}
-
-test "that's so even if the other levels need all the other spans" with scenarios {
   set_time_limit(120s)
 
   curve = """
@@ -143,7 +129,10 @@ test "that's so even if the other levels need all the other spans" with scenario
 
   with_tool(() => {
     refused = run_command("- new.hex", input: curve.replace(";", "\n"))
-    expect refused.exit_code == 1 and refused.stderr.ends_with("{white_miss}\n")
+    miss = "span 14 (levels 1022-1023) is off by 1.200 at level 1023"
+    expect CommandResult { ..refused, stdout: "" }
+      == failure(1, "no registers were written: {miss}")
+    expect read_file("new.hex") is none
     expect sum_of(refused.stdout)
       == "05f191069d6d15c906eaadd8f0aa8f6a83e43b04715f6f187ce6e908b119b4c4"
   })

@@ -210,7 +210,14 @@ simd fn Graph.cheapest_routes(
         end = @knots[index]
         if not cone.might_fit(end.output.to_f32()) { continue }
         cost = cone.squared_error(end.output.to_f32())
-        if routes.would_gain(cost, @onward[index]) and fits(start, end, targets[..width]) {
+        if not routes.would_gain(cost, @onward[index]) { continue }
+
+        // No span starts at the last level, so that's part of the one that ends there.
+        if width == targets.size - 1 and not targets[width].accepts(end.output.to_f32()) {
+          continue
+        }
+
+        if fits(start, end, targets[..width]) {
           routes.merge(cost, @onward[index], [u32(index); knot_count])
         }
       }

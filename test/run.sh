@@ -88,6 +88,15 @@ printf '%s\n' \
   '5FD0 5C88' '604C 5CFC' '60B0 5D70' '6146 5E1E' '61DC 5ECC' '6272 5F7A' '6308 6014' '63FE 6000' \
   | cmp - old.hex
 
+# If only white misses, it's all that has to be measured again. This search is too slow to simulate.
+printf '0 0\n1022 1022\n1023 1021.8\n1023 1024\n' > white.txt
+miss='span 14 (levels 1022-1023) is off by 1.200 at level 1023'
+expect_exit 1 "$PROGRAM" - white.hex < white.txt
+test "$(cat err)" = "gamma-knots: no registers were written: $miss"
+test "$(tail -n 2 out)" = "Not every level is within one code. Measure these spans again:
+  $miss"
+test ! -e white.hex
+
 # A device can be given the registers.
 expect_exit 0 "$PROGRAM" line.txt /dev/null
 expect_exit 0 "$PROGRAM" line.txt /dev/stdout
