@@ -458,6 +458,18 @@ test "a gamma is a number from 1 to 3" with scenarios {
   })
 }
 
+fn bad_gamma() -> CommandResult {
+  failure(2, "--gamma: has to be a number from 1 to 3 (see --help)")
+}
+
+test "a gamma with a comma is told what 22 is told" with scenarios {
+  with_tool(() => {
+    write_file("c.txt", "0 0.1\n512 26.3\n1023 120.4\n")
+    expect run_command("--gamma {each("22", "2,2")} c.txt out.hex") == bad_gamma()
+    expect read_file("out.hex") is none
+  })
+}
+
 const squared = """
   0 0.1;128 3.2;256 12.6;384 28.3;512 50.2;640 78.4;768 112.8;896 153.5;1023 200.1
   """
