@@ -452,8 +452,7 @@ test "a gamma is a number from 1 to 3" with scenarios {
   gamma = each("22", "0.999", "3.001", "-2", "nan", "inf", "2,2", "x")
   with_tool(() => {
     result = run_command("--gamma {gamma} - new.hex", input: "0 0\n512 223\n1023 1023\n")
-    expect result.exit_code == 2 and result.stdout == ""
-    expect result.stderr.lines()[0].contains("--gamma")
+    expect result == bad_gamma()
     expect read_file("new.hex") is none
   })
 }
@@ -468,6 +467,16 @@ test "a gamma with a comma is told what 22 is told" with scenarios {
     expect run_command("--gamma {each("22", "2,2")} c.txt out.hex") == bad_gamma()
     expect read_file("out.hex") is none
   })
+}
+
+const gamma_pieces = ["0", "1", "2", "3", ".", ",", "-", "+", "e", "x", "_", "nan", "inf", "½"]
+type GammaPiece = Int where 0 <= it < gamma_pieces.size
+
+test "any gamma is either taken, or told the range" (pieces: List<GammaPiece>) with scenarios {
+  gamma = pieces.map(piece => gamma_pieces[piece]).join("")
+  is_valid = gamma.to_float() is some(number) and 1.0 <= number <= 3.0
+  expected = if is_valid { failure(2, "the curve has no reading for level 0") } else { bad_gamma() }
+  with_tool(() => { expect run_command("--gamma={gamma} - new.hex") == expected })
 }
 
 const squared = """
