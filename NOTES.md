@@ -37,6 +37,7 @@ None.
 - Without `--gamma`, a reading below -1 or above 1024 is bad input, since no output code is within one of it.
 - The correction for a level is the lowest code, whole or not, whose shade is at least that level. It's rounded to three places, and a tie goes up.
 - Shades are worked out in 64-bit floats and rounded to 12 places, so one that's exactly a whole level counts as reaching it. Only an average that's at least white has a shade of 1023 or more.
+- An argument after `--gamma` that looks like an option, such as `-x`, is reported as a missing value. Any other G that isn't a number gets the message for one that's out of range.
 - If `--gamma` or `--backup` is given twice, the last one is used.
 - The readings to take again run from the highest measured level at or below the rounded correction for the span's first level, to the lowest at or above that for its last.
 - Errors are printed to three places, and a miss is never shown as less than 1.001.

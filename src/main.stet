@@ -150,6 +150,12 @@ Options is cli.Cli {
   curve as "CURVE", registers as "REGISTERS", gamma as "--gamma G", backup as "--backup FILE"
 }
 
+// The library's advice for a G that isn't a number has examples that are out of range.
+fn reworded(error: cli.Error) -> cli.Error {
+  if error.reason is not :bad_float { return error }
+  cli.invalid("gamma-knots", "--gamma: has to be a number from 1 to 3")
+}
+
 table Exit    | code: u8 {
   refused     | 1
   bad_input   | 2
@@ -325,7 +331,7 @@ fn main() -> u8 {
         }
       })
 
-  options = cli.read<Options>("gamma-knots") catch e { return cli.report(e) }
+  options = cli.read<Options>("gamma-knots") catch e { return cli.report(reworded(e)) }
   run(options) catch failure {
     return io.report(failure.exit.code, "gamma-knots: {system.unquoted_line(failure.message)}")
   }
