@@ -132,12 +132,13 @@ The proofs assume that the curve's file doesn't change while it's read. They rel
 - The half-precision arithmetic, against a model in whole numbers and one in Python. Rounding is tried at every half and every tie, and each operation on every two halves from 0 to 1023. Nothing can show that real hardware agrees.
 - That a valid file is accepted, and that a bad line's number is right.
 - Which problem is reported if there are several, and the messages for a dim white, a white that isn't above black or is too high, readings that disagree and a file that won't be replaced.
-- The shades' values, and which gammas are accepted. Whole calibrations of made-up panels are compared with a model in exact fractions.
-- That the search finds a fit if its candidates have one. It's compared with a plain search, which lists its own candidates, on short curves both dark and bright, and on three whole gamma curves on each side of the point where they stop fitting. It's also tried on whole curves with a fit hidden in them, and on dim and falling ones that the command wouldn't accept. That it takes the least squared error is only tested on the short ones.
+- The shades' values, which gammas are accepted, and the message for the others. Whole calibrations of made-up panels are compared with a model in exact fractions.
+- That the search finds a fit if its candidates have one. It's compared with a plain search, which lists its own candidates, on short curves both dark and bright, and on three whole gamma curves on each side of the point where they stop fitting. It's also tried on whole curves with a fit hidden in them, and on dim and falling ones that the command wouldn't accept. That it takes the least squared error, or else the narrowest missing spans, is only compared on the short ones.
 - Telling a file that holds registers from one that doesn't, and that no register file is refused by mistake.
 - Printing the report and the refusal: the tables, the marks, the three worst spans, the readings to take again, and rounding errors to three places. So is that nothing is saved if the report can't be printed.
 - That a crash, a power cut or a failing disk leaves the old register file or the new one. Each such fault is tried at each file operation. This doesn't hold on a disk with no journal, such as FAT, or for a name such as `/dev/fd/3`.
-- That FILE gets the old registers, byte for byte.
-- That a register file or folder that's read-only is noticed, and that the message names a copy which reached FILE though its write failed. Each file call is failed in turn.
 - That with `--backup`, each of those faults leaves the old registers in the register file or in FILE, and that running a command twice at once keeps the backup.
+- That FILE gets the old registers, byte for byte.
+- That a register file or folder that's read-only is noticed, and that it doesn't matter if the registers are already there.
+- That the message names a copy which reached FILE though its write failed. Each file call is failed in turn.
 - That a backup which would be the register file is bad input, that a device is refused as one, and that none is refused by mistake.
