@@ -779,3 +779,62 @@ test "measurements that are put in the register file during the backup are kept"
     }
   })
 }
+
+test "a spreadsheet's export is fitted, with its mark, its CR LF and its comments" with scenarios {
+  set_time_limit(120s)
+
+  with_tool(() => {
+    write_file(
+      "c.csv",
+      "\u{feff}# panel 7\r\n1023,1023\r\n\r\n256 , 200.5 # again\r\n0\t0\r\n256,2e2\r\n"
+        + "600,512.2\r\n700,502.2",
+    )
+
+    expect_written(
+      "c.csv out.hex",
+      "6be45c57376804f657e97d3fbf6c5cfa5c47d9265fe699fa516b7c50144ec931",
+    )
+
+    expect sum_of(read_file("out.hex") else "")
+      == "b91b5e3b53d9d9bce8f1920f3eab893a01dd39fd6fc7b7db686e9da4e56b8195"
+  })
+}
+
+test "the first bad line is reported, with its number and what's wrong with it" with scenarios {
+  (curve, message) = each(
+    (
+      "# panel 7\n\n0 500\n512 1024.5\n1024 5\n",
+      "line 4: the reading has to be a number of codes, from -1 to 1024",
+    ),
+    (
+      "0 0\n1023 1023\n# measured again\r512 900\n",
+      "line 3: lines have to end in LF or CR LF, and not in a bare CR",
+    ),
+  )
+
+  expect_bad_curve(curve, message)
+}
+
+test "brightness that has no white is told so, though it also falls" with scenarios {
+  message = "the curve has no reading for level 1023"
+  expect_bad_curve("0 50\n512 2\n1022 1\n", message, options: "--gamma 2.2 ")
+}
+
+const five_readings = "0 0.1\n256 5.2\n512 24.9\n768 62.5\n1023 120.1\n"
+
+test "a calibration's readings are kept, even if they're named as the backup" with scenarios {
+  set_time_limit(120s)
+
+  with_tool(() => {
+    write_file("c.txt", five_readings)
+    expect run_command("--gamma 2.2 --backup c.txt c.txt ./c.txt")
+      == failure(2, "the registers would overwrite the curve")
+
+    result = run_command("--gamma 2.2 --backup c.txt c.txt old.hex")
+    expect CommandResult { ..result, stdout: "" }
+      == failure(3, "can't write the backup: c.txt isn't a register file, so it won't be replaced")
+    expect sum_of(result.stdout)
+      == "765d1ae05314cc5d6e751d48a02bf7ad7265bb564959dc3befa83d6c2375ad4d"
+    expect read_file("c.txt") == five_readings and read_file("old.hex") == old_registers
+  })
+}

@@ -102,6 +102,12 @@ expect_exit 0 "$PROGRAM" line.txt /dev/null
 expect_exit 0 "$PROGRAM" line.txt /dev/stdout
 tail -n 16 out | cmp - line.hex
 
+# The last gamma is used, and its registers follow the report.
+printf '0 0.1\n256 5.2\n512 24.9\n768 62.5\n1023 120.1\n' > brightness.txt
+expect_exit 0 "$PROGRAM" --gamma 3 --gamma 2.2 brightness.txt /dev/stdout
+sha256sum out > sum
+expect_text sum bb3ed60cdf0b73ec8bd411163141a5757a8846fe0cdd172852709b6ca2b04585
+
 expect_exit 2 "$PROGRAM" missing out.hex
 expect_text err 'no such file or folder'
 
