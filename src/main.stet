@@ -14,6 +14,7 @@ import ./controller { Registers }
 import ./curve { Curve, MissingEnd }
 import ./curve_file { BadFile }
 import ./image
+import ./options { Options, reworded }
 import ./plausibility { DimWhite, Disagreement, Fall, HighWhite, NoContrast, min_white }
 import ./register_file
 import ./report
@@ -135,26 +136,6 @@ claim before verdict.approve(registers, curve) {
 }
 
 claim never uses files except [files.read, io.save, backup.write, register_file.check_writable]
-
-// Fits sixteen half-precision gamma knots to a measured curve, and writes them as hex.
-data Options {
-  // lines of a level (0 to 1023) and its reading in codes; - is standard input
-  curve: cli.FileOrDash,
-  registers: cli.File,  // where to write the hex, if every level is within one code
-  // calibrate to this gamma (1 to 3), from readings of the panel's brightness
-  gamma: Gamma?,
-  backup: cli.File?,  // copy the old registers here before they're replaced
-}
-
-Options is cli.Cli {
-  curve as "CURVE", registers as "REGISTERS", gamma as "--gamma G", backup as "--backup FILE"
-}
-
-// The library's advice for a G that isn't a number has examples that are out of range.
-fn reworded(error: cli.Error) -> cli.Error {
-  if error.reason is not :bad_float { return error }
-  cli.invalid("gamma-knots", "--gamma: has to be a number from 1 to 3")
-}
 
 table Exit    | code: u8 {
   refused     | 1
