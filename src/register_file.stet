@@ -3,7 +3,19 @@ import io
 import unix { FileInfo }
 import ./image
 
-// It may if it's empty or has earlier registers. A new file or a device has nothing to lose.
+// What would be lost by writing over a file. A new file, an empty one or a device has nothing.
+type Contents = nothing | registers(List<u8>) | other
+
+fn contents_of(file: Path) -> Contents fails io.Error {
+  existing = io.stat(file) else return :nothing
+  if existing.kind is not :file or existing.size == 0 { return :nothing }
+  if existing.size != image.size { return :other }
+
+  contents = io.read(file)
+  if image.is_image(contents) { :registers(contents) } else { :other }
+}
+
+// Whether writing over the file would lose nothing but earlier registers.
 pub fn may_replace(output: Path) -> Bool fails io.Error {
   claim if succeeds and result {
     any io.stat(path) returned found {
@@ -14,9 +26,7 @@ pub fn may_replace(output: Path) -> Bool fails io.Error {
     }
   }
 
-  existing = io.stat(output) else return true
-  if existing.kind is not :file or existing.size == 0 { return true }
-  existing.size == image.size and image.is_image(io.read(output))
+  contents_of(output) is not :other
 }
 
 // Returns the file's bytes, if they're registers.
@@ -36,10 +46,7 @@ pub fn registers_in(output: Path) -> List<u8>? fails io.Error {
     }
   }
 
-  existing = try io.stat(output)
-  if existing.kind is not :file or existing.size != image.size { return none }
-  contents = io.read(output)
-  if image.is_image(contents) { contents } else { none }
+  if contents_of(output) is :registers(held) { held } else { none }
 }
 
 type Abandoned {}
