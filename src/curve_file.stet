@@ -1,4 +1,4 @@
-// The file of measurements: reading it, and telling it from the file that's about to be written.
+// Reads the file of measurements.
 import io
 import system
 import ./correction { correction, is_correction, is_rising }
@@ -162,28 +162,4 @@ fn buffer_line(edit input: io.Reader) -> Size fails io.Error {
     searched += input.buffered()[searched..].find_or_end('\n')
     if searched < input.buffered().size { return searched }
   }
-}
-
-// Returns what the path leads to. Standard input has no origin even if it's a file, since that may
-// be a shell's copy of the curve, as it is for a here-document.
-pub fn origin(path: Path?) -> io.Stat? fails io.Error {
-  claim if succeeds and path is some(named) { io.stat(named) returned result }
-  claim if succeeds and path is none { result is none }
-
-  io.stat(try path)
-}
-
-// Whether `output` is known to be the file that the curve came from, which is `source`.
-pub fn would_overwrite(source: io.Stat?, output: Path) -> Bool fails io.Error {
-  claim if succeeds and not result {
-    any io.stat(path) returned found {
-      path == output
-        and if found is some(existing) and source is some(file) {
-          existing.device != file.device or existing.inode != file.inode
-        }
-    }
-  }
-
-  existing = io.stat(output) else return false
-  source is some(file) and file.is_same_file(existing)
 }

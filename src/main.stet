@@ -9,14 +9,14 @@ import cli
 import io
 import system
 import terminal
-import ./backup { CopyLeft, Obstacle, Unreplaceable }
 import ./controller { Registers }
 import ./curve { Curve, MissingEnd }
 import ./curve_file { BadFile }
+import ./failure { Failure }
 import ./image
 import ./options { Options, reworded }
 import ./plausibility { DimWhite, Disagreement, Fall, HighWhite, NoContrast, min_white }
-import ./register_file
+import ./register_file { RegisterFile }
 import ./report
 import ./search
 import ./shades { Gamma }
@@ -39,8 +39,8 @@ claim before io.save(_, contents, _) {
 // It only goes to the register file that was named, once that's been told from the curve's file.
 claim before io.save(path, _, _) {
   any cli.read<Options>(_, _, _, _, _) returned options {
-    path == options.registers.path() and any curve_file.origin(source) returned origin {
-      source == options.curve.path() and curve_file.would_overwrite(origin, path) returned false
+    path == options.registers.path() and any register_file.origin(source) returned origin {
+      source == options.curve.path() and register_file.would_overwrite(origin, path) returned false
     }
   }
 }
@@ -68,7 +68,8 @@ claim before io.save(path, _, _) {
     path == options.registers.path()
       and if options.backup is some(file) {
         any register_file.registers_in(from) returned found {
-          from == path and if found is some(held) { backup.write(file.path(), held) returned _ }
+          from == path
+            and if found is some(held) { register_file.write_backup(file.path(), held) returned _ }
         }
       }
   }
@@ -76,13 +77,14 @@ claim before io.save(path, _, _) {
 
 // The backup takes time too, so the register file is seen again after it.
 claim before io.save(path, _, _) {
-  register_file.is_stream(path)
-    or after backup.write(_, _) returned _ { register_file.may_replace(path) returned true }
+  register_file.is_stream(path) or after register_file.write_backup(_, _) returned _ {
+    register_file.may_replace(path) returned true
+  }
 }
 
 // A backup only goes where it was asked for. It's of the register file's own registers, and
 // different ones have been approved.
-claim before backup.write(path, held) {
+claim before register_file.write_backup(path, held) {
   any cli.read<Options>(_, _, _, _, _) returned options {
     options.backup is some(file)
       and path == file.path()
@@ -96,7 +98,7 @@ claim before backup.write(path, held) {
 }
 
 // All that a backup can destroy is earlier registers, and never those that it's copying.
-claim before backup.write(path, _) {
+claim before register_file.write_backup(path, _) {
   register_file.may_replace(path) returned true
     and any cli.read<Options>(_, _, _, _, _) returned options {
       io.is_same_file(options.registers.path(), path) returned false
@@ -104,7 +106,7 @@ claim before backup.write(path, _) {
 }
 
 // Earlier registers aren't given up for a save that's known to be hopeless.
-claim before backup.write(_, _) {
+claim before register_file.write_backup(_, _) {
   any cli.read<Options>(_, _, _, _, _) returned options {
     register_file.check_writable(options.registers.path()) returned _
   }
@@ -135,19 +137,16 @@ claim before verdict.approve(registers, curve) {
   }
 }
 
-claim never uses files except [files.read, io.save, backup.write, register_file.check_writable]
-
-table Exit    | code: u8 {
-  refused     | 1
-  bad_input   | 2
-  not_written | 3
-}
-
-data Failure { exit: Exit, message: Text }
+claim never uses files except [
+  files.read,
+  io.save,
+  register_file.write_backup,
+  register_file.check_writable,
+]
 
 // Returns the file that the curve is in, if that's known, and the curve.
 fn read_curve(file: cli.FileOrDash, gamma: Gamma?) -> (io.Stat?, Curve) fails Failure {
-  (curve_file.origin(file.path()), curve_file.read(file.path(), gamma)) catch e {
+  (register_file.origin(file.path()), curve_file.read(file.path(), gamma)) catch e {
     message = match e {
       BadFile(bad) => "line {bad.line_number}: {bad.problem.message}"
       MissingEnd(end) => "the curve has no reading for level {end.level}"
@@ -167,32 +166,6 @@ fn read_curve(file: cli.FileOrDash, gamma: Gamma?) -> (io.Stat?, Curve) fails Fa
   }
 }
 
-fn check_register_file(origin: io.Stat?, output: cli.File) fails Failure {
-  (is_curve, may_replace) = (
-    curve_file.would_overwrite(origin, output.path()),
-    register_file.may_replace(output.path()),
-  ) catch e {
-    fail Failure { exit: :not_written, message: "{e}" }
-  }
-
-  if is_curve {
-    fail Failure { exit: :bad_input, message: "the registers would overwrite the curve" }
-  }
-
-  if not may_replace {
-    message = "{output.text()} isn't a register file, so it won't be replaced"
-    fail Failure { exit: :bad_input, message }
-  }
-}
-
-// A backup that can't be looked at is only a problem once there's something to copy to it.
-fn check_backup(output: cli.File, file: cli.File) fails Failure {
-  is_register_file = io.is_same_file(output.path(), file.path()) catch _ { return }
-  if is_register_file {
-    fail Failure { exit: :bad_input, message: "the backup would be the register file" }
-  }
-}
-
 // A reader that stops early, as `head` does, doesn't change the verdict.
 fn print_report(registers: Registers, curve: Curve) fails Failure {
   has_styles = terminal.palette(:output) != :plain
@@ -201,35 +174,6 @@ fn print_report(registers: Registers, curve: Curve) fails Failure {
       fail Failure { exit: :not_written, message: "can't print the report: {e}" }
     }
   }
-}
-
-fn unsaved(cause: io.Error) -> Failure {
-  Failure { exit: :not_written, message: "can't write the registers: {cause}" }
-}
-
-fn describe_copy(file: cli.File) -> Text {
-  "{file.text()} now holds the registers from before this run"
-}
-
-fn keep_backup(output: cli.File, hex: [u8], file: cli.File) -> backup.Outcome fails Failure {
-  backup.keep(output.path(), hex, file.path()) catch e {
-    reason = match e {
-      Obstacle(obstacle) => "{file.text()} {obstacle.message}"
-      Unreplaceable { cause } => fail unsaved(cause)
-      CopyLeft { cause, is_certain: true } => "{cause}; {describe_copy(file)}"
-      CopyLeft { cause, is_certain: false } => "{cause}; can't tell whether {describe_copy(file)}"
-      io.Error(error) => "{error}"
-    }
-
-    fail Failure { exit: :not_written, message: "can't write the backup: {reason}" }
-  }
-}
-
-fn save_registers(origin: io.Stat?, output: cli.File, hex: [u8]) fails Failure {
-  // The file may have been written to since it was first checked, even by the report.
-  if not register_file.is_stream(output.path()) { check_register_file(origin, output) }
-
-  io.save(output.path(), hex) catch e { fail unsaved(e) }
 }
 
 fn run(options: Options) fails Failure {
@@ -253,14 +197,14 @@ fn run(options: Options) fails Failure {
   }
 
   // Whatever goes wrong once the backup has been replaced, the message says that it has.
-  claim if fails Failure { message, .. } and backup.write returned _ {
+  claim if fails Failure { message, .. } and register_file.write_backup returned _ {
     options.backup is some(file)
       and message.ends_with("{file.text()} now holds the registers from before this run")
   }
 
-  (origin, curve) = read_curve(options.curve, options.gamma)
-  check_register_file(origin, options.registers)
-  if options.backup is some(file) { check_backup(options.registers, file) }
+  (curve_origin, curve) = read_curve(options.curve, options.gamma)
+  output = RegisterFile { file: options.registers, backup: options.backup, curve_origin }
+  output.check()
 
   registers = search.propose(curve)
   print_report(registers, curve)
@@ -269,19 +213,7 @@ fn run(options: Options) fails Failure {
     fail Failure { exit: :refused, message }
   }
 
-  hex = image.encode(approved)
-  var ending = ""
-  if options.backup is some(file) {
-    match keep_backup(options.registers, hex, file) {
-      :no_registers => {}
-      :same_registers => return  // They have no copy, so a save that's cut off could lose them.
-      :copied => ending = "; {describe_copy(file)}"
-    }
-  }
-
-  save_registers(origin, options.registers, hex) catch failure {
-    fail Failure { ..failure, message: failure.message + ending }
-  }
+  output.replace(image.encode(approved))
 }
 
 fn main() -> u8 {
@@ -289,22 +221,22 @@ fn main() -> u8 {
   claim after io.write_stdout(_) returned _ { verdict.approve called }
   claim after verdict.approve(_, _) returned _ {
     io.save called
-      or backup.keep returned :same_registers
-      or backup.keep failed _
-      or check_register_file failed _
+      or register_file.back_up returned :same_registers
+      or register_file.back_up failed _
+      or RegisterFile.check_replaceable failed _
   }
 
   claim if verdict.approve failed _ { result == 1 and io.save never called }
-  claim if backup.keep failed _ { result == 3 and io.save never called }
+  claim if register_file.back_up failed _ { result == 3 and io.save never called }
   claim if cli.read returned _ { (result == 1) == (verdict.approve failed _) }
   claim if cli.read returned _ {
-    (result == 0) == (io.save returned _ or backup.keep returned :same_registers)
+    (result == 0) == (io.save returned _ or register_file.back_up returned :same_registers)
   }
 
   // Then nothing is written, and the register file was seen to have the approved registers.
-  claim backup.keep never returned :same_registers
+  claim register_file.back_up never returned :same_registers
     or (io.save never called
-      and backup.write never called
+      and register_file.write_backup never called
       and any cli.read<Options>(_, _, _, _, _) returned given {
         given.backup is not none and any register_file.registers_in(from) returned some(held) {
           from == given.registers.path()
