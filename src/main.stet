@@ -22,26 +22,59 @@ import ./search
 import ./shades { Gamma }
 import ./verdict
 
-// Apart from a backup, all that's ever saved is the hex of registers that were approved for the
-// curve and the gamma that were named.
-claim before io.save(_, contents, _) {
-  any cli.read<Options>(_, _, _, _, _) returned options {
-    any curve_file.read(source, gamma) returned measured {
-      source == options.curve.path()
-        and identical(gamma, options.gamma)
-        and any verdict.approve(registers, checked) returned _ {
-          identical(checked, measured) and image.holds(contents, registers)
-        }
-    }
+// The options that were given. A claim that uses this also has to prove that they've been read.
+spec fn given() -> Options {
+  if last cli.read<Options> returned options { options } else { never }
+}
+
+// Whether this is what was read from the file that was named, for the gamma that was named.
+spec fn is_named_curve(curve: Curve) -> Bool {
+  any curve_file.read(source, gamma) returned found {
+    source == given().curve.path() and identical(gamma, given().gamma) and identical(curve, found)
   }
 }
 
-// It only goes to the register file that was named, once that's been told from the curve's file.
+// No other call can change a file. The two writes are claimed below, and the check has its own.
+claim never uses files except [
+  files.read,
+  io.save,
+  register_file.write_backup,
+  register_file.check_writable,
+]
+
+// ---- Claims that protect the panel: what's flashed is what was checked and reported ----
+
+// Apart from a backup, all that's ever saved is the hex of registers that were approved for the
+// curve that was named.
+claim before io.save(_, contents, _) {
+  any verdict.approve(registers, curve) returned _ {
+    is_named_curve(curve) and image.holds(contents, registers)
+  }
+}
+
+// A refusal is about that curve too.
+claim before verdict.approve(_, curve) { is_named_curve(curve) }
+
+// The knots that are judged are the search's, for that curve.
+claim before verdict.approve(registers, curve) {
+  any search.propose(fitted) returned proposed {
+    identical(fitted, curve) and identical(proposed, registers)
+  }
+}
+
+// The report that was sent to be printed is of those same knots and that curve.
+claim before verdict.approve(registers, curve) {
+  any report.text(shown, against, _) returned text {
+    identical(shown, registers) and identical(against, curve) and io.write_stdout(text.bytes) called
+  }
+}
+
+// ---- Claims that protect measurements: nothing but registers is ever written over ----
+
+// A save only goes to the register file that was named, once that's been told from the curve's.
 claim before io.save(path, _, _) {
-  any cli.read<Options>(_, _, _, _, _) returned options {
-    path == options.registers.path() and any register_file.origin(source) returned origin {
-      source == options.curve.path() and register_file.would_overwrite(origin, path) returned false
-    }
+  path == given().registers.path() and any register_file.origin(source) returned origin {
+    source == given().curve.path() and register_file.would_overwrite(origin, path) returned false
   }
 }
 
@@ -61,20 +94,6 @@ claim before io.save(path, _, _) {
     or after verdict.approve(_, _) returned _ { register_file.may_replace(path) returned true }
 }
 
-// With --backup, registers are only written over once the named backup has them, since a save can
-// be cut off whatever it's writing.
-claim before io.save(path, _, _) {
-  any cli.read<Options>(_, _, _, _, _) returned options {
-    path == options.registers.path()
-      and if options.backup is some(file) {
-        any register_file.registers_in(from) returned found {
-          from == path
-            and if found is some(held) { register_file.write_backup(file.path(), held) returned _ }
-        }
-      }
-  }
-}
-
 // The backup takes time too, so the register file is seen again after it.
 claim before io.save(path, _, _) {
   register_file.is_stream(path) or after register_file.write_backup(_, _) returned _ {
@@ -82,67 +101,43 @@ claim before io.save(path, _, _) {
   }
 }
 
-// A backup only goes where it was asked for. It's of the register file's own registers, and
-// different ones have been approved.
-claim before register_file.write_backup(path, held) {
-  any cli.read<Options>(_, _, _, _, _) returned options {
-    options.backup is some(file)
-      and path == file.path()
-      and any register_file.registers_in(from) returned some(found) {
-        from == options.registers.path() and found == held
-      }
-      and any verdict.approve(_, _) returned approved {
-        any image.encode(encoded) returned hex { identical(encoded, approved) and hex != held }
-      }
-  }
-}
-
 // All that a backup can destroy is earlier registers, and never those that it's copying.
 claim before register_file.write_backup(path, _) {
   register_file.may_replace(path) returned true
-    and any cli.read<Options>(_, _, _, _, _) returned options {
-      io.is_same_file(options.registers.path(), path) returned false
+    and io.is_same_file(given().registers.path(), path) returned false
+}
+
+// ---- Claims that protect the way back: the old registers, and the earlier backup ----
+
+// With --backup, registers are only written over once the named backup has them, since a save can
+// be cut off whatever it's writing.
+claim before io.save(path, _, _) {
+  path == given().registers.path()
+    and if given().backup is some(file) {
+      any register_file.registers_in(from) returned found {
+        from == path
+          and if found is some(held) { register_file.write_backup(file.path(), held) returned _ }
+      }
     }
 }
 
-// Earlier registers aren't given up for a save that's known to be hopeless.
+// A backup only goes where it was asked for. It's of the register file's own registers, and
+// different ones have been approved.
+claim before register_file.write_backup(path, held) {
+  given().backup is some(file)
+    and path == file.path()
+    and any register_file.registers_in(from) returned some(found) {
+      from == given().registers.path() and found == held
+    }
+    and any verdict.approve(_, _) returned approved {
+      any image.encode(encoded) returned hex { identical(encoded, approved) and hex != held }
+    }
+}
+
+// The earlier backup isn't given up for a save that's known to be hopeless.
 claim before register_file.write_backup(_, _) {
-  any cli.read<Options>(_, _, _, _, _) returned options {
-    register_file.check_writable(options.registers.path()) returned _
-  }
+  register_file.check_writable(given().registers.path()) returned _
 }
-
-// A refusal is about the curve that was named, just as an approval is.
-claim before verdict.approve(_, curve) {
-  any cli.read<Options>(_, _, _, _, _) returned options {
-    any curve_file.read(source, gamma) returned measured {
-      source == options.curve.path()
-        and identical(gamma, options.gamma)
-        and identical(curve, measured)
-    }
-  }
-}
-
-// The knots that are judged are the search's, for that curve.
-claim before verdict.approve(registers, curve) {
-  any search.propose(fitted) returned proposed {
-    identical(fitted, curve) and identical(proposed, registers)
-  }
-}
-
-// The report that was sent to be printed is of those same knots and that curve.
-claim before verdict.approve(registers, curve) {
-  any report.text(shown, against, _) returned text {
-    identical(shown, registers) and identical(against, curve) and io.write_stdout(text.bytes) called
-  }
-}
-
-claim never uses files except [
-  files.read,
-  io.save,
-  register_file.write_backup,
-  register_file.check_writable,
-]
 
 // Returns the file that the curve is in, if that's known, and the curve.
 fn read_curve(file: cli.FileOrDash, gamma: Gamma?) -> (io.Stat?, Curve) fails Failure {
@@ -237,11 +232,10 @@ fn main() -> u8 {
   claim register_file.back_up never returned :same_registers
     or (io.save never called
       and register_file.write_backup never called
-      and any cli.read<Options>(_, _, _, _, _) returned given {
-        given.backup is not none and any register_file.registers_in(from) returned some(held) {
-          from == given.registers.path()
-            and any verdict.approve(registers, _) returned _ { image.holds(held, registers) }
-        }
+      and given().backup is not none
+      and any register_file.registers_in(from) returned some(held) {
+        from == given().registers.path()
+          and any verdict.approve(registers, _) returned _ { image.holds(held, registers) }
       })
 
   options = cli.read<Options>("gamma-knots") catch e { return cli.report(reworded(e)) }

@@ -86,7 +86,7 @@ fn noting_copy(failure: Failure, backup: cli.File, is_certain: Bool) -> Failure 
   Failure { ..failure, message: "{failure.message}; {doubt}{note}" }
 }
 
-// The backup
+// ---- The backup ----
 
 type Outcome = no_registers | same_registers | copied
 
@@ -137,7 +137,7 @@ fn back_up(output: Path, hex: [u8], backup: Path) -> Outcome
 // synced.
 fn write_backup(backup: Path, held: [u8]) fails io.Error { io.save_with(backup, add => add(held)) }
 
-// Questions about files
+// ---- Questions about files ----
 
 // Returns the file that the curve's path leads to. Standard input has no origin even if it's a
 // file, since that may be a shell's copy of the curve, as it is for a here-document.
