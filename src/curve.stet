@@ -3,21 +3,13 @@ import big { Integer }
 import ./controller { Level, level_count, top_level }
 import ./digits { exact_digits }
 import ./meaning {
-  are_neighbors, is_between, is_straight, is_curve_of, fields_of, is_gap, is_understood,
-  measurement_on, range_at, count_at, sum_at, has_ends, scaled_above_black,
+  are_neighbors, is_between, is_straight, is_curve_of, is_understood, range_at, count_at, sum_at,
+  has_ends, scaled_above_black,
 }
+import ./parsing { Unit, parse_line }
 
 // How far an output may be from the curve, in codes.
 pub const tolerance = 1.0
-
-// What the readings are in. Noise may take a code a little past black or white, but no output could
-// be within the tolerance of one that's further out than this.
-pub table Unit | highest: F64 | out_of_range: BadLine {
-  codes        | 1024.0       | :reading
-  brightness   | 100000.0     | :brightness
-}
-
-type Reading = F64 where -1.0 <= it <= 100000.0
 
 // The lowest and highest readings at one level, which are the same if it was measured once.
 pub data Target { low: F64, high: F64 }
@@ -36,14 +28,6 @@ pub data Curve {
   targets: [Target; level_count],
   // If the targets are a correction, this says which of the panel's levels were measured.
   corrected_from: [Bool; level_count]? = none,
-}
-
-pub table BadLine | message: Str {
-  fields          | "expected a level and a reading, such as \"512 223.1\""
-  level           | "the level has to be a whole number from 0 to 1023"
-  reading         | "the reading has to be a number of codes, from -1 to 1024"
-  brightness      | "the reading has to be a number from -1 to 100000"
-  ending          | "lines have to end in LF or CR LF, and not in a bare CR"
 }
 
 // A curve needs a reading at each end, since guessing beyond the readings would check nothing.
@@ -80,7 +64,6 @@ pub fn Readings.new(unit: Unit) -> Readings {
   Readings { unit, measured: [none; level_count], totals, lines: proof_only([]) }
 }
 
-// Reads a line such as "512 223.1" or "512,223.1". A # starts a comment.
 pub fn Readings.add_line(edit self, line: [u8]) {
   claim if succeeds { @lines == old @lines + [line] }
   claim @unit == old @unit
@@ -96,47 +79,6 @@ pub fn Readings.add_line(edit self, line: [u8]) {
 
   @lines = proof_only(@lines + [line])
 }
-
-// Returns none if the line is blank or a comment.
-fn parse_line(line: [u8], unit: Unit) -> (Level, Reading)? fails BadLine {
-  claim if succeeds { is_understood(line, unit) }
-  claim if succeeds and result is none { measurement_on(line) is none }
-  claim if succeeds and result is some((level, reading)) {
-    measurement_on(line) is some(said) and said.level == level and identical(said.code, reading)
-  }
-
-  if line.trim().find('\r') is not none { fail BadLine.ending }
-
-  content = line.cut('#').0.trim()
-  if content.is_empty() { return none }
-
-  (level_text, reading_text) = split_fields(content) else fail BadLine.fields
-  level = parse_level(level_text) else fail BadLine.level
-  reading = parse_reading(reading_text) else fail unit.out_of_range
-  if reading > unit.highest { fail unit.out_of_range }
-  (level, reading)
-}
-
-const separators = ascii_set(" \t,")
-
-fn split_fields(content: [u8]) -> ([u8], [u8])? {
-  claim if result is not none { result == fields_of(content) }
-
-  first_end = try content.find_in(separators)
-  rest = content[first_end..].trim_start()
-  second = (rest.strip_prefix(",") else rest).trim_start()
-  if second.is_empty() or second.find_in(separators) is not none { return none }
-
-  spec gap = content.size - second.size - first_end
-  prove gap >= 0 and second == content[first_end + gap..]
-  prove not is_gap(second[0])
-  prove every i in first_end..content.size - rest.size { is_gap(content[i]) }
-  (content[..first_end], second)
-}
-
-fn parse_level(text: [u8]) -> Level? { Level.of(try text.to_int()) }
-
-fn parse_reading(text: [u8]) -> Reading? { Reading.of(try text.to_float()) }
 
 pub fn Readings.check_ends(self) fails MissingEnd {
   claim succeeds == has_ends(@lines)

@@ -1,4 +1,5 @@
 import ./controller { Level }
+import ./parsing { BadLine }
 import ./samples { brightness_of }
 
 fn parse(text: Str) -> Curve {
@@ -60,17 +61,6 @@ test "every reading counts, in whatever order" (samples: List<(Level, Sample)>) 
 test "no line can crash the reader" (line: List<u8>, unit: Unit) {
   var readings = Readings.new(unit)
   readings.add_line(line) catch _ {}
-}
-
-type Code = F64 where -1.0 <= it <= 1024.0
-
-// The claims cover the lines that are accepted, so this checks that fair ones are.
-test "any reading in range is accepted, to its last digit" (level: Level, reading: Code) {
-  expect parse_line("{level}{each(" ", ",", "\t, ")}{reading}", :codes) == (level, reading)
-}
-
-test "so is any brightness" (level: Level, reading: Reading) {
-  expect parse_line("{level} {reading}", :brightness) == (level, reading)
 }
 
 test "a brightness is from -1 to 100000" {

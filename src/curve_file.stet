@@ -2,11 +2,12 @@
 import io
 import system
 import ./correction { correction, is_correction, is_rising }
-import ./curve { BadLine, Curve, Readings, Unit }
+import ./curve { Curve, Readings }
 import ./meaning {
   agrees_below, disagrees_at, has_contrast, has_ends, holds_up, is_bright, is_curve_of,
   is_far_below_white, is_largest_fall, is_plausible, lines_of, range_at,
 }
+import ./parsing { BadLine, Unit }
 import ./plausibility {
   DimWhite, Disagreement, Fall, HighWhite, NoContrast, check_brightness, has_dim_white,
   largest_fall,

@@ -1,5 +1,5 @@
 import system { FakeDisk, FakeStdin }
-import ./curve { BadLine, Target }
+import ./curve { Target }
 
 with Fs, Disk, FileInfo, FileControl = FakeDisk.new(), Stdin = FakeStdin.new([])
 

@@ -1,6 +1,7 @@
 // What a file of measurements says, for claims to use. It shares nothing with the code in
 // curve.stet and plausibility.stet that it judges, so keep it that way.
-import ./curve { Curve, Target, Unit }
+import ./curve { Curve, Target }
+import ./parsing { Unit }
 import ./plausibility { Fall }
 
 // A file's lines, without the byte-order mark that a spreadsheet may put first.

@@ -1,12 +1,13 @@
 // Turns away readings that no real panel gives.
 import big { Integer }
 import ./controller { Level, top_level }
-import ./curve { MissingEnd, Readings, Unit }
+import ./curve { MissingEnd, Readings }
 import ./digits { exact_digits }
 import ./meaning {
   agrees_below, digits_of, disagrees_at, fall_between, has_contrast, has_ends, holds_up, is_bright,
   is_far_below_white, is_largest_fall, is_plausible, limit_of, range_at,
 }
+import ./parsing { Unit }
 
 // Falls are worked out in decimal, since in floats 16.1 - 6.1 is more than 10.
 type Digits = Decimal(15)
