@@ -110,13 +110,9 @@ pub fn Readings.share_of_white(self, level: Level) -> (Integer, Integer) {
 
 // Joins the measured levels with straight lines.
 pub fn Readings.curve(self) -> Curve {
-  proved require @unit is :codes
-  claim succeeds == (range_at(@lines, 0) is not none and range_at(@lines, 1023) is not none)
-  claim if succeeds {
-    is_curve_of(result, @lines) and result.corrected_from is none
-  }
+  proved require @unit is :codes and has_ends(@lines)
+  claim is_curve_of(result, @lines) and result.corrected_from is none
 
-  @check_ends()
   black = @measured[0] else never
   var targets = [black; level_count]
   var previous: Level = 0

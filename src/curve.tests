@@ -5,6 +5,7 @@ import ./samples { brightness_of }
 fn parse(text: Str) -> Curve {
   var readings = Readings.new(:codes)
   for line in text.lines() { readings.add_line(line) }
+  readings.check_ends()
   readings.curve()
 }
 

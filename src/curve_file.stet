@@ -9,8 +9,7 @@ import ./meaning {
 }
 import ./parsing { BadLine, Unit }
 import ./plausibility {
-  DimWhite, Disagreement, Fall, HighWhite, NoContrast, check_brightness, has_dim_white,
-  largest_fall,
+  DimWhite, Disagreement, Fall, HighWhite, NoContrast, check_brightness, check_codes,
 }
 import ./shades { Gamma, shades_of }
 
@@ -102,11 +101,9 @@ pub fn read(path: Path?, gamma: Gamma?) -> Curve {
     return correction(shades_of(brightness, target))
   }
 
-  readings = read_lines(edit input, :codes)
-  curve = readings.curve()
-  if largest_fall(readings) is some(fall) { fail fall }
-  if has_dim_white(readings) { fail DimWhite {} }
-  curve
+  codes = read_lines(edit input, :codes)
+  check_codes(codes)
+  codes.curve()
 }
 
 // This splits the lines itself, since a proof can't see what `each_line` reads.

@@ -31,6 +31,82 @@ pub data Disagreement { level: Level }
 // White is too far above this level, which is the highest other one that was measured.
 pub data HighWhite { level: Level }
 
+// Fails with the first thing that's wrong with readings in codes.
+pub fn check_codes(readings: Readings) fails MissingEnd | Fall | DimWhite {
+  spec lines = readings.lines
+
+  proved require readings.unit is :codes
+  claim succeeds == (has_ends(lines) and holds_up(lines, :codes) and is_bright(lines))
+  claim (fails MissingEnd(_)) == not has_ends(lines)
+  claim if fails Fall(fall) { is_largest_fall(fall, lines, :codes) }
+  claim if fails DimWhite(_) { holds_up(lines, :codes) and not is_bright(lines) }
+
+  readings.check_ends()
+  if largest_fall(readings) is some(fall) { fail fall }
+  if has_dim_white(readings) { fail DimWhite {} }
+}
+
+// Fails with the first thing that's wrong with readings of brightness.
+pub fn check_brightness(readings: Readings)
+    fails MissingEnd | NoContrast | Disagreement | Fall | HighWhite {
+  spec lines = readings.lines
+
+  proved require readings.unit is :brightness
+  claim succeeds == is_plausible(lines)
+  claim (fails MissingEnd(_)) == not has_ends(lines)
+  claim (fails NoContrast(_)) == (has_ends(lines) and not has_contrast(lines))
+  claim if fails Disagreement { level } {
+    disagrees_at(lines, level) and agrees_below(lines, level)
+  }
+
+  claim if fails Fall(fall) {
+    agrees_below(lines, 1024) and is_largest_fall(fall, lines, :brightness)
+  }
+
+  claim if fails HighWhite { level } {
+    agrees_below(lines, 1024) and holds_up(lines, :brightness) and is_far_below_white(lines, level)
+  }
+
+  readings.check_ends()
+  if readings.above_black(top_level).compare(Integer.from_int(0)) <= 0 { fail NoContrast {} }
+
+  allowed = limit(readings)
+  for level, measured in readings.measured {
+    range = measured else continue
+    gap = exact_digits(range.high).sub(exact_digits(range.low))
+    if gap.compare(allowed) > 0 { fail Disagreement { level } }
+  }
+
+  if largest_fall(readings) is some(fall) { fail fall }
+  check_white(readings)
+}
+
+// Whether any reading at the top level is too low, as it is if it wasn't scaled to codes.
+fn has_dim_white(readings: Readings) -> Bool {
+  claim if range_at(readings.lines, 1023) is not none { result == not is_bright(readings.lines) }
+
+  readings.measured[top_level] is some(white) and white.low < min_white
+}
+
+// A white that's read once and mistyped too high neither falls nor disagrees, so it's held to the
+// level that's measured next below it.
+fn check_white(readings: Readings) fails HighWhite {
+  spec lines = readings.lines
+
+  proved require readings.unit is :brightness and has_ends(lines)
+  claim if succeeds {
+    every level in 0..1024 { not is_far_below_white(lines, level) }
+  }
+
+  claim if fails HighWhite { level } { is_far_below_white(lines, level) }
+
+  level = readings.measured[..top_level].find_last_where(range => range is not none) else never
+  if level < first_bright_level { return }
+
+  (height, whole) = readings.share_of_white(level)
+  if height.mul_int(4).compare(whole) < 0 { fail HighWhite { level } }
+}
+
 // Returns the digits that the reading prints as. A code that has more than fifteen places is too
 // small to fall from, and rounding it down never moves a fall to it across the limit.
 fn in_decimal(reading: F64, unit: Unit) -> Integer {
@@ -61,7 +137,7 @@ fn divide_down(number: Integer, divisor: Integer) -> Integer {
 
 // Returns the largest fall, if that's over the limit. Of equal falls it takes the one that ends
 // first, and then the one that starts last.
-pub fn largest_fall(readings: Readings) -> Fall? {
+fn largest_fall(readings: Readings) -> Fall? {
   proved require readings.unit is :codes or has_ends(readings.lines)
   claim if result is none { holds_up(readings.lines, readings.unit) }
   claim if result is some(fall) { is_largest_fall(fall, readings.lines, readings.unit) }
@@ -124,65 +200,4 @@ pub fn largest_fall(readings: Readings) -> Fall? {
   }
 
   largest
-}
-
-// Whether any reading at the top level is too low, as it is if it wasn't scaled to codes.
-pub fn has_dim_white(readings: Readings) -> Bool {
-  claim if range_at(readings.lines, 1023) is not none { result == not is_bright(readings.lines) }
-
-  readings.measured[top_level] is some(white) and white.low < min_white
-}
-
-// A white that's read once and mistyped too high neither falls nor disagrees, so it's held to the
-// level that's measured next below it.
-fn check_white(readings: Readings) fails HighWhite {
-  spec lines = readings.lines
-
-  proved require readings.unit is :brightness and has_ends(lines)
-  claim if succeeds {
-    every level in 0..1024 { not is_far_below_white(lines, level) }
-  }
-
-  claim if fails HighWhite { level } { is_far_below_white(lines, level) }
-
-  level = readings.measured[..top_level].find_last_where(range => range is not none) else never
-  if level < first_bright_level { return }
-
-  (height, whole) = readings.share_of_white(level)
-  if height.mul_int(4).compare(whole) < 0 { fail HighWhite { level } }
-}
-
-// Fails with the first thing that's wrong with readings of brightness.
-pub fn check_brightness(readings: Readings)
-    fails MissingEnd | NoContrast | Disagreement | Fall | HighWhite {
-  spec lines = readings.lines
-
-  proved require readings.unit is :brightness
-  claim succeeds == is_plausible(lines)
-  claim (fails MissingEnd(_)) == not has_ends(lines)
-  claim (fails NoContrast(_)) == (has_ends(lines) and not has_contrast(lines))
-  claim if fails Disagreement { level } {
-    disagrees_at(lines, level) and agrees_below(lines, level)
-  }
-
-  claim if fails Fall(fall) {
-    agrees_below(lines, 1024) and is_largest_fall(fall, lines, :brightness)
-  }
-
-  claim if fails HighWhite { level } {
-    agrees_below(lines, 1024) and holds_up(lines, :brightness) and is_far_below_white(lines, level)
-  }
-
-  readings.check_ends()
-  if readings.above_black(top_level).compare(Integer.from_int(0)) <= 0 { fail NoContrast {} }
-
-  allowed = limit(readings)
-  for level, measured in readings.measured {
-    range = measured else continue
-    gap = exact_digits(range.high).sub(exact_digits(range.low))
-    if gap.compare(allowed) > 0 { fail Disagreement { level } }
-  }
-
-  if largest_fall(readings) is some(fall) { fail fall }
-  check_white(readings)
 }
