@@ -1,8 +1,10 @@
 // Reads the file of measurements.
 import io
 import system
+import ./brightness { Brightness }
+import ./codes { Codes }
 import ./correction { correction, is_correction, is_rising }
-import ./curve { Curve, Readings }
+import ./curve { Curve }
 import ./meaning {
   agrees_below, disagrees_at, has_contrast, has_ends, holds_up, is_bright, is_curve_of,
   is_far_below_white, is_largest_fall, is_plausible, lines_of, range_at,
@@ -11,6 +13,7 @@ import ./parsing { BadLine, Unit }
 import ./plausibility {
   DimWhite, Disagreement, Fall, HighWhite, NoContrast, check_brightness, check_codes,
 }
+import ./readings { Readings }
 import ./shades { Gamma, shades_of }
 
 pub data BadFile { line_number: Int, problem: BadLine }
@@ -40,7 +43,7 @@ pub fn read(path: Path?, gamma: Gamma?) -> Curve {
         and any io.reader_or_stdin(opened) returned input {
           opened == path and every contents: List<u8> {
             lines = lines_of(contents)
-            if io.holds(input.name, contents) { readings.lines == lines and is_plausible(lines) }
+            if io.holds(input.name, contents) { readings.lines() == lines and is_plausible(lines) }
           }
         }
     }
@@ -96,35 +99,35 @@ pub fn read(path: Path?, gamma: Gamma?) -> Curve {
 
   var input = io.reader_or_stdin(path)
   if gamma is some(target) {
-    brightness = read_lines(edit input, :brightness)
+    brightness = read_lines(edit input, Brightness.new())
     check_brightness(brightness)
     return correction(shades_of(brightness, target))
   }
 
-  codes = read_lines(edit input, :codes)
+  codes = read_lines(edit input, Codes.new())
   check_codes(codes)
   codes.curve()
 }
 
 // This splits the lines itself, since a proof can't see what `each_line` reads.
-fn read_lines(edit input: io.Reader, unit: Unit) -> Readings {
+fn read_lines<T: Readings>(edit input: io.Reader, take empty: T) -> T {
+  proved require empty.lines().size == 0
   proved require input.position() == 0 and input.end == system.no_limit
   claim never uses files except [files.read]
-  claim if succeeds { result.unit == unit }
   claim every contents: List<u8> {
-    if succeeds and io.holds(old input.name, contents) { result.lines == lines_of(contents) }
+    if succeeds and io.holds(old input.name, contents) { result.lines() == lines_of(contents) }
   }
 
   _ = input.fill(byte_order_mark.size)
   if input.buffered().starts_with(byte_order_mark) { input.skip(byte_order_mark.size) }
 
-  var readings = Readings.new(unit), line_number = 1
+  var readings = take empty, line_number = 1
   loop {
     invariant input.name == old input.name and input.end == system.no_limit
     invariant every contents: List<u8> {
       if io.holds(input.name, contents) {
         input.position() <= contents.size
-          and readings.lines + contents[input.position()..].parts('\n') == lines_of(contents)
+          and readings.lines() + contents[input.position()..].parts('\n') == lines_of(contents)
       }
     }
 

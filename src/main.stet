@@ -10,12 +10,13 @@ import io
 import system
 import terminal
 import ./controller { Registers }
-import ./curve { Curve, MissingEnd }
+import ./curve { Curve }
 import ./curve_file { BadFile }
 import ./failure { Failure }
 import ./image
 import ./options { Options, reworded }
 import ./plausibility { DimWhite, Disagreement, Fall, HighWhite, NoContrast, min_white }
+import ./readings { MissingEnd }
 import ./register_file { RegisterFile }
 import ./report
 import ./search

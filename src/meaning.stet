@@ -1,5 +1,5 @@
-// What a file of measurements says, for claims to use. It shares nothing with the code in
-// curve.stet and plausibility.stet that it judges, so keep it that way.
+// What a file of measurements says, for claims to use. It shares nothing with the code that it
+// judges, which parses, collects and checks the readings, so keep it that way.
 import ./curve { Curve, Target }
 import ./parsing { Unit }
 import ./plausibility { Fall }

@@ -9,7 +9,7 @@ pub table Unit | highest: F64 | out_of_range: BadLine {
   brightness   | 100000.0     | :brightness
 }
 
-type Reading = F64 where -1.0 <= it <= 100000.0
+pub type Reading = F64 where -1.0 <= it <= 100000.0
 
 pub table BadLine | message: Str {
   fields          | "expected a level and a reading, such as \"512 223.1\""

@@ -1,13 +1,15 @@
 // Turns away readings that no real panel gives.
 import big { Integer }
+import ./brightness { Brightness }
+import ./codes { Codes }
 import ./controller { Level, top_level }
-import ./curve { MissingEnd, Readings }
 import ./digits { exact_digits }
 import ./meaning {
   agrees_below, digits_of, disagrees_at, fall_between, has_contrast, has_ends, holds_up, is_bright,
   is_far_below_white, is_largest_fall, is_plausible, limit_of, range_at,
 }
 import ./parsing { Unit }
+import ./readings { MissingEnd, Ranges }
 
 // Falls are worked out in decimal, since in floats 16.1 - 6.1 is more than 10.
 type Digits = Decimal(15)
@@ -32,26 +34,24 @@ pub data Disagreement { level: Level }
 pub data HighWhite { level: Level }
 
 // Fails with the first thing that's wrong with readings in codes.
-pub fn check_codes(readings: Readings) fails MissingEnd | Fall | DimWhite {
-  spec lines = readings.lines
+pub fn check_codes(codes: Codes) fails MissingEnd | Fall | DimWhite {
+  spec lines = codes.lines()
 
-  proved require readings.unit is :codes
   claim succeeds == (has_ends(lines) and holds_up(lines, :codes) and is_bright(lines))
   claim (fails MissingEnd(_)) == not has_ends(lines)
   claim if fails Fall(fall) { is_largest_fall(fall, lines, :codes) }
   claim if fails DimWhite(_) { holds_up(lines, :codes) and not is_bright(lines) }
 
-  readings.check_ends()
-  if largest_fall(readings) is some(fall) { fail fall }
-  if has_dim_white(readings) { fail DimWhite {} }
+  codes.ranges.check_ends()
+  if largest_fall(codes.ranges, ten_codes()) is some(fall) { fail fall }
+  if has_dim_white(codes) { fail DimWhite {} }
 }
 
 // Fails with the first thing that's wrong with readings of brightness.
-pub fn check_brightness(readings: Readings)
+pub fn check_brightness(brightness: Brightness)
     fails MissingEnd | NoContrast | Disagreement | Fall | HighWhite {
-  spec lines = readings.lines
+  spec lines = brightness.lines()
 
-  proved require readings.unit is :brightness
   claim succeeds == is_plausible(lines)
   claim (fails MissingEnd(_)) == not has_ends(lines)
   claim (fails NoContrast(_)) == (has_ends(lines) and not has_contrast(lines))
@@ -67,43 +67,43 @@ pub fn check_brightness(readings: Readings)
     agrees_below(lines, 1024) and holds_up(lines, :brightness) and is_far_below_white(lines, level)
   }
 
-  readings.check_ends()
-  if readings.above_black(top_level).compare(Integer.from_int(0)) <= 0 { fail NoContrast {} }
+  brightness.ranges.check_ends()
+  if brightness.above_black(top_level).compare(Integer.from_int(0)) <= 0 { fail NoContrast {} }
 
-  allowed = limit(readings)
-  for level, measured in readings.measured {
+  limit = hundredth_of_range(brightness)
+  for level, measured in brightness.ranges.at {
     range = measured else continue
     gap = exact_digits(range.high).sub(exact_digits(range.low))
-    if gap.compare(allowed) > 0 { fail Disagreement { level } }
+    if gap.compare(limit) > 0 { fail Disagreement { level } }
   }
 
-  if largest_fall(readings) is some(fall) { fail fall }
-  check_white(readings)
+  if largest_fall(brightness.ranges, limit) is some(fall) { fail fall }
+  check_white(brightness)
 }
 
 // Whether any reading at the top level is too low, as it is if it wasn't scaled to codes.
-fn has_dim_white(readings: Readings) -> Bool {
-  claim if range_at(readings.lines, 1023) is not none { result == not is_bright(readings.lines) }
+fn has_dim_white(codes: Codes) -> Bool {
+  claim if range_at(codes.lines(), 1023) is not none { result == not is_bright(codes.lines()) }
 
-  readings.measured[top_level] is some(white) and white.low < min_white
+  codes.ranges.at[top_level] is some(white) and white.low < min_white
 }
 
 // A white that's read once and mistyped too high neither falls nor disagrees, so it's held to the
 // level that's measured next below it.
-fn check_white(readings: Readings) fails HighWhite {
-  spec lines = readings.lines
+fn check_white(brightness: Brightness) fails HighWhite {
+  spec lines = brightness.lines()
 
-  proved require readings.unit is :brightness and has_ends(lines)
+  proved require has_ends(lines)
   claim if succeeds {
     every level in 0..1024 { not is_far_below_white(lines, level) }
   }
 
   claim if fails HighWhite { level } { is_far_below_white(lines, level) }
 
-  level = readings.measured[..top_level].find_last_where(range => range is not none) else never
+  level = brightness.ranges.at[..top_level].find_last_where(range => range is not none) else never
   if level < first_bright_level { return }
 
-  (height, whole) = readings.share_of_white(level)
+  (height, whole) = brightness.share_of_white(level)
   if height.mul_int(4).compare(whole) < 0 { fail HighWhite { level } }
 }
 
@@ -117,15 +117,17 @@ fn in_decimal(reading: F64, unit: Unit) -> Integer {
   Integer.from_int(digits.units)
 }
 
-// Returns how far readings may fall, in the units of `in_decimal`.
-fn limit(readings: Readings) -> Integer {
-  proved require readings.unit is :codes or has_ends(readings.lines)
-  claim result.value() == limit_of(readings.lines, readings.unit)
+// Returns how far codes may fall, in the units of `in_decimal`.
+fn ten_codes() -> Integer { Integer.from_int(max_fall.units) }
 
-  if readings.unit is :codes { return Integer.from_int(max_fall.units) }
-  (black, white) = (readings.totals[0], readings.totals[top_level])
+// Returns how far readings of brightness may fall or disagree, in the units of `in_decimal`.
+fn hundredth_of_range(brightness: Brightness) -> Integer {
+  proved require has_ends(brightness.lines())
+  claim result.value() == limit_of(brightness.lines(), :brightness)
+
+  (black, white) = (brightness.totals[0], brightness.totals[top_level])
   divisor = Integer.from_int(100).mul_int(black.count).mul_int(white.count)
-  divide_down(readings.above_black(top_level), divisor)
+  divide_down(brightness.above_black(top_level), divisor)
 }
 
 fn divide_down(number: Integer, divisor: Integer) -> Integer {
@@ -137,15 +139,15 @@ fn divide_down(number: Integer, divisor: Integer) -> Integer {
 
 // Returns the largest fall, if that's over the limit. Of equal falls it takes the one that ends
 // first, and then the one that starts last.
-fn largest_fall(readings: Readings) -> Fall? {
-  proved require readings.unit is :codes or has_ends(readings.lines)
-  claim if result is none { holds_up(readings.lines, readings.unit) }
-  claim if result is some(fall) { is_largest_fall(fall, readings.lines, readings.unit) }
+fn largest_fall(ranges: Ranges, limit: Integer) -> Fall? {
+  proved require limit.value() == limit_of(ranges.lines, ranges.unit)
+  claim if result is none { holds_up(ranges.lines, ranges.unit) }
+  claim if result is some(fall) { is_largest_fall(fall, ranges.lines, ranges.unit) }
 
-  spec lines = readings.lines
-  unit = readings.unit
-  var peak: (Level, F64)? = none, largest: Fall? = none, depth = limit(readings)
-  for level, measured in readings.measured {
+  spec lines = ranges.lines
+  unit = ranges.unit
+  var peak: (Level, F64)? = none, largest: Fall? = none, depth = limit
+  for level, measured in ranges.at {
     // The peak is the last of the highest readings so far.
     invariant if peak is none {
       every done in 0..level { range_at(lines, done) is none }

@@ -1,13 +1,9 @@
-import ./samples { brightness_of }
+import ./samples { brightness_of, codes_of }
 
-fn readings_of(lines: [Text]) -> Readings {
-  var readings = Readings.new(:codes)
-  for line in lines { readings.add_line(line) }
-  readings
-}
+fn fall_in(text: Str) -> Fall? { largest_fall(codes_of(text).ranges, ten_codes()) }
 
 fn falling_levels(text: Str) -> (Level, Level)? {
-  largest_fall(readings_of(text.split(';').map(line => "{line}"))).map(f => (f.first, f.second))
+  fall_in(text).map(fall => (fall.first, fall.second))
 }
 
 test falling_levels {
@@ -55,13 +51,13 @@ test "the fall is the one that comparing every two lines finds" (
     .min_by(((first, second, high, low)) => (low - high, second, -first))
     .map(((first, second, high, low)) => (first, second, F64(high) / 1000.0, F64(low) / 1000.0))
 
-  found = largest_fall(readings_of(samples.map(((level, code)) => "{level} {thousandths(code)}")))
+  found = fall_in(samples.map(((level, code)) => "{level} {thousandths(code)}").join(";"))
   expect found.map(fall => (Int(fall.first), Int(fall.second), fall.from, fall.to)) == expected
 }
 
 test "white is dim just when one of its own readings is below 512" (whites: List<Step>) {
   lines = ["1022 0"] + whites.map(step => "1023 {thousandths(511_999 + step)}")
-  expect has_dim_white(readings_of(lines)) == whites.has(0)
+  expect has_dim_white(codes_of(lines.join(";"))) == whites.has(0)
 }
 
 fn problem_with(text: Str) -> Text {

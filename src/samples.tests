@@ -1,6 +1,9 @@
 // Curves and registers that several modules' tests share.
+import ./brightness { Brightness }
+import ./codes { Codes }
 import ./controller { Knot, Registers, knot_count, level_count, span_count }
-import ./curve { Curve, Readings, Target }
+import ./curve { Curve, Target }
+import ./readings { Readings }
 
 // The inputs are 0, 64, 128 … 896 and 1023, and each output equals its input.
 pub fn diagonal_registers() -> Registers {
@@ -26,9 +29,12 @@ pub fn diagonal_curve(moved: [(Int, F64)]) -> Curve {
   curve_of(level => F64(level) + (offsets.get(level) else 0.0))
 }
 
-// Readings of brightness, from lines that are separated by semicolons.
-pub fn brightness_of(text: Str) -> Readings {
-  var readings = Readings.new(:brightness)
+// These two take lines that are separated by semicolons.
+pub fn codes_of(text: Str) -> Codes { with_lines(Codes.new(), text) }
+
+pub fn brightness_of(text: Str) -> Brightness { with_lines(Brightness.new(), text) }
+
+fn with_lines<T: Readings>(take readings: T, text: Str) -> T {
   for line in text.split(';') { readings.add_line(line) }
   readings
 }

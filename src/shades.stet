@@ -1,6 +1,6 @@
 // A measured level's shade, which is the level at which a perfect panel would be that bright.
+import ./brightness { Brightness }
 import ./controller { Level, level_count, top_level }
-import ./curve { Readings }
 import ./meaning { is_plausible, range_at }
 
 pub type Gamma = F64 where 1.0 <= it <= 3.0
@@ -18,28 +18,28 @@ pub type Shade = Int where 0 <= it <= max_shade
 pub type Shades { pub readonly at: [Shade?; level_count] }
   claim @at[0] == 0 and @at[1023] is some(top) and top >= 1023 * one_level
 
-pub fn shades_of(readings: Readings, gamma: Gamma) -> Shades {
-  proved require readings.unit is :brightness and is_plausible(readings.lines)
+pub fn shades_of(brightness: Brightness, gamma: Gamma) -> Shades {
+  proved require is_plausible(brightness.lines())
   claim every level in 0..1024 {
-    (result.at[level] is none) == (range_at(readings.lines, level) is none)
+    (result.at[level] is none) == (range_at(brightness.lines(), level) is none)
   }
 
   var at: [Shade?; level_count] = [none; level_count]
   for level in 0..level_count {
-    if readings.measured[level] is not none { at[level] = shade_at(readings, level, gamma) }
+    if brightness.ranges.at[level] is not none { at[level] = shade_at(brightness, level, gamma) }
   }
 
   Shades { at }
 }
 
-fn shade_at(readings: Readings, level: Level, gamma: Gamma) -> Shade {
-  spec lines = readings.lines
+fn shade_at(brightness: Brightness, level: Level, gamma: Gamma) -> Shade {
+  spec lines = brightness.lines()
 
-  proved require readings.unit is :brightness and is_plausible(lines)
+  proved require is_plausible(lines)
   claim if level == 0 { result == 0 }
   claim if level == 1023 { result >= white }
 
-  (height, whole) = readings.share_of_white(level)
+  (height, whole) = brightness.share_of_white(level)
   if height.negative or height.is_zero() { return 0 }
 
   fraction = height.divide_to_float(whole) else panic("white is above black")
