@@ -7,9 +7,9 @@ import ./correction { correction, is_correction, is_rising }
 import ./curve { Curve }
 import ./meaning {
   agrees_below, disagrees_at, has_contrast, has_ends, holds_up, is_bright, is_curve_of,
-  is_far_below_white, is_largest_fall, is_plausible, lines_of, range_at,
+  is_far_below_white, is_largest_fall, is_plausible, lines_of,
 }
-import ./parsing { BadLine, Unit }
+import ./parsing { BadLine }
 import ./plausibility {
   DimWhite, Disagreement, Fall, HighWhite, NoContrast, check_brightness, check_codes,
 }
@@ -20,88 +20,68 @@ pub data BadFile { line_number: Int, problem: BadLine }
 
 const byte_order_mark: [u8; 3] = [0xEF, 0xBB, 0xBF]
 
+// The lines that were read. A claim that uses this also has to prove that some were.
+spec fn lines_read() -> [List<u8>] {
+  if last read_lines<Codes> returned codes {
+    codes.lines()
+  } else if last read_lines<Brightness> returned brightness {
+    brightness.lines()
+  } else {
+    never
+  }
+}
+
 // Returns the measured curve, or with a gamma, the correction that brings the panel to it. Reads
 // standard input if there's no path.
 pub fn read(path: Path?, gamma: Gamma?) -> Curve {
   claim never uses files except [files.read]
+
+  // The lines that were read are the file's own, so the other claims are about the file.
+  claim read_lines never returned _ or any io.reader_or_stdin(opened) returned input {
+    opened == path and every contents: List<u8> {
+      if io.holds(input.name, contents) { lines_read() == lines_of(contents) }
+    }
+  }
+
   claim if succeeds { (result.corrected_from is none) == (gamma is none) }
   claim if succeeds and gamma is none {
-    any io.reader_or_stdin(opened) returned input {
-      opened == path and every contents: List<u8> {
-        lines = lines_of(contents)
-        if io.holds(input.name, contents) {
-          is_curve_of(result, lines) and holds_up(lines, :codes) and is_bright(lines)
-        }
-      }
-    }
+    is_curve_of(result, lines_read()) and holds_up(lines_read(), :codes) and is_bright(lines_read())
   }
 
-  claim if succeeds and gamma is some(target) {
-    is_rising(result) and any shades_of(readings, used) returned shades {
-      identical(used, target)
+  claim if succeeds and gamma is some(wanted_gamma) {
+    is_plausible(lines_read()) and is_rising(result) and any shades_of(from, used) returned shades {
+      from.lines() == lines_read()
+        and identical(used, wanted_gamma)
         and is_correction(result, shades)
-        and any io.reader_or_stdin(opened) returned input {
-          opened == path and every contents: List<u8> {
-            lines = lines_of(contents)
-            if io.holds(input.name, contents) { readings.lines() == lines and is_plausible(lines) }
-          }
-        }
-    }
-  }
-
-  claim if fails NoContrast(_) {
-    gamma is not none and any io.reader_or_stdin(opened) returned input {
-      opened == path and every contents: List<u8> {
-        lines = lines_of(contents)
-        if io.holds(input.name, contents) { has_ends(lines) and not has_contrast(lines) }
-      }
-    }
-  }
-
-  claim if fails Disagreement { level } {
-    gamma is not none and any io.reader_or_stdin(opened) returned input {
-      opened == path and every contents: List<u8> {
-        lines = lines_of(contents)
-        if io.holds(input.name, contents) {
-          disagrees_at(lines, level) and agrees_below(lines, level)
-        }
-      }
     }
   }
 
   claim if fails Fall(fall) {
-    unit: Unit = if gamma is none { :codes } else { :brightness }
-    any io.reader_or_stdin(opened) returned input {
-      opened == path and every contents: List<u8> {
-        if io.holds(input.name, contents) { is_largest_fall(fall, lines_of(contents), unit) }
-      }
-    }
-  }
-
-  claim if fails HighWhite { level } {
-    gamma is not none and any io.reader_or_stdin(opened) returned input {
-      opened == path and every contents: List<u8> {
-        if io.holds(input.name, contents) { is_far_below_white(lines_of(contents), level) }
-      }
-    }
+    is_largest_fall(fall, lines_read(), if gamma is none { :codes } else { :brightness })
   }
 
   claim if fails DimWhite(_) {
-    gamma is none and any io.reader_or_stdin(opened) returned input {
-      opened == path and every contents: List<u8> {
-        lines = lines_of(contents)
-        if io.holds(input.name, contents) {
-          range_at(lines, 1023) is not none and not is_bright(lines) and holds_up(lines, :codes)
-        }
-      }
-    }
+    lines = lines_read()
+    gamma is none and has_ends(lines) and holds_up(lines, :codes) and not is_bright(lines)
+  }
+
+  claim if fails NoContrast(_) {
+    gamma is not none and has_ends(lines_read()) and not has_contrast(lines_read())
+  }
+
+  claim if fails Disagreement { level } {
+    gamma is not none and disagrees_at(lines_read(), level) and agrees_below(lines_read(), level)
+  }
+
+  claim if fails HighWhite { level } {
+    gamma is not none and is_far_below_white(lines_read(), level)
   }
 
   var input = io.reader_or_stdin(path)
-  if gamma is some(target) {
+  if gamma is some(wanted_gamma) {
     brightness = read_lines(edit input, Brightness.new())
     check_brightness(brightness)
-    return correction(shades_of(brightness, target))
+    return correction(shades_of(brightness, wanted_gamma))
   }
 
   codes = read_lines(edit input, Codes.new())
