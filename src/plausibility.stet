@@ -3,18 +3,14 @@ import big { Integer }
 import ./brightness { Brightness }
 import ./codes { Codes }
 import ./controller { Level, top_level }
-import ./digits { exact_digits }
+import ./digits { CodeDigits, in_decimal }
 import ./meaning {
   agrees_below, digits_of, disagrees_at, fall_between, has_contrast, has_ends, holds_up, is_bright,
   is_far_below_white, is_largest_fall, is_plausible, limit_of, range_at,
 }
-import ./parsing { Unit }
 import ./readings { MissingEnd, Ranges }
 
-// Falls are worked out in decimal, since in floats 16.1 - 6.1 is more than 10.
-type Digits = Decimal(15)
-
-const max_fall: Digits = 10
+const max_fall: CodeDigits = 10
 pub const min_white = 512.0
 
 // From this level up, no real panel is less than a quarter of the way from black to white.
@@ -73,7 +69,7 @@ pub fn check_brightness(brightness: Brightness)
   limit = hundredth_of_range(brightness)
   for level, measured in brightness.ranges.at {
     range = measured else continue
-    gap = exact_digits(range.high).sub(exact_digits(range.low))
+    gap = in_decimal(range.high, :brightness).sub(in_decimal(range.low, :brightness))
     if gap.compare(limit) > 0 { fail Disagreement { level } }
   }
 
@@ -105,16 +101,6 @@ fn check_white(brightness: Brightness) fails HighWhite {
 
   (height, whole) = brightness.share_of_white(level)
   if height.mul_int(4).compare(whole) < 0 { fail HighWhite { level } }
-}
-
-// Returns the digits that the reading prints as. A code that has more than fifteen places is too
-// small to fall from, and rounding it down never moves a fall to it across the limit.
-fn in_decimal(reading: F64, unit: Unit) -> Integer {
-  claim digits_of(reading, unit) == result.value()
-
-  if unit is :brightness { return exact_digits(reading) }
-  digits = Digits.from_float(reading, :floor) else panic("a reading is finite")
-  Integer.from_int(digits.units)
 }
 
 // Returns how far codes may fall, in the units of `in_decimal`.
