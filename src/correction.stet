@@ -1,4 +1,4 @@
-// The curve that brings a panel to the target gamma. It gives each level the lowest code whose
+// The curve that brings a panel to the wanted gamma. It gives each level the lowest code whose
 // shade is at least that level.
 part correction_facts
 

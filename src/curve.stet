@@ -4,7 +4,8 @@ import ./controller { level_count }
 // How far an output may be from the curve, in codes.
 pub const tolerance = 1.0
 
-// The lowest and highest readings at one level, which are the same if it was measured once.
+// The lowest and highest values at one level. They're the same if it was measured once, and in a
+// correction.
 pub data Target { low: F64, high: F64 }
 
 // Returns the distance to the furthest reading.

@@ -58,15 +58,15 @@ pub spec fn is_between(code: F64, start: F64, end: F64, step: Int, steps: Int) -
     and (code - (start * F64(steps - step) + end * F64(step)) / F64(steps)).abs() <= 1e-9
 }
 
-pub spec data Measurement { level: Int, code: F64 }
+pub spec data Measurement { level: Int, reading: F64 }
 
 spec fn content_of(line: [u8]) -> [u8] { line[..line.find('#') else line.size].trim() }
 
 // A measurement is a whole number, then spaces or commas, and then a number that fills the rest.
 pub spec fn measurement_on(line: [u8]) -> Measurement? {
-  (level, code) = try fields_of(content_of(line))
-  if code.size > 1 << 48 { return none }  // Code can't hold a line that's this long.
-  Measurement { level: try parsed_int(level), code: try code.to_float() }
+  (level, reading) = try fields_of(content_of(line))
+  if reading.size > 1 << 48 { return none }  // No program can hold so long a line.
+  Measurement { level: try parsed_int(level), reading: try reading.to_float() }
 }
 
 pub spec fn fields_of(content: [u8]) -> ([u8], [u8])? {
@@ -82,7 +82,9 @@ pub spec fn is_understood(line: [u8], unit: Unit) -> Bool {
   highest = if unit is :codes { 1024.0 } else { 100000.0 }
   is_one_line(line)
     and (content_of(line).size == 0
-      or (measurement_on(line) is some(m) and 0 <= m.level <= 1023 and -1.0 <= m.code <= highest))
+      or (measurement_on(line) is some(m)
+        and 0 <= m.level <= 1023
+        and -1.0 <= m.reading <= highest))
 }
 
 // Some programs end a line with a bare CR, so text on both sides of one is really two lines.
@@ -96,8 +98,8 @@ pub spec fn range_at(lines: [List<u8>], level: Int) -> Target? {
   earlier = range_at(lines[..lines.size - 1], level)
   measured = measurement_on(last) else return earlier
   if measured.level != level { return earlier }
-  range = earlier else return Target { low: measured.code, high: measured.code }
-  Target { low: min(range.low, measured.code), high: max(range.high, measured.code) }
+  range = earlier else return Target { low: measured.reading, high: measured.reading }
+  Target { low: min(range.low, measured.reading), high: max(range.high, measured.reading) }
 }
 
 // Returns how many readings the lines have for a level.
@@ -114,7 +116,11 @@ pub spec fn sum_at(lines: [List<u8>], level: Int) -> Int {
   last = lines.last() else return 0
   earlier = sum_at(lines[..lines.size - 1], level)
   measured = measurement_on(last) else return earlier
-  if measured.level == level { earlier + (exact_digits_of(measured.code) else 0) } else { earlier }
+  if measured.level == level {
+    earlier + (exact_digits_of(measured.reading) else 0)
+  } else {
+    earlier
+  }
 }
 
 pub spec fn exact_digits_of(reading: F64) -> Int? {
@@ -227,7 +233,7 @@ pub proof fn range_holds_reading(lines: [List<u8>], at: Int, measured: Measureme
   require 0 <= at < lines.size and identical(measurement_on(lines[at]), measured)
 
   claim range_at(lines, measured.level) is some(range)
-    and -1.0 <= range.low <= measured.code <= range.high <= 1024.0
+    and -1.0 <= range.low <= measured.reading <= range.high <= 1024.0
 
   range_is_in_bounds(lines[..lines.size - 1], measured.level)
   if at < lines.size - 1 { range_holds_reading(lines[..lines.size - 1], at, measured) }

@@ -25,7 +25,7 @@ pub fn parse_line(line: [u8], unit: Unit) -> (Level, Reading)? fails BadLine {
   claim if succeeds { is_understood(line, unit) }
   claim if succeeds and result is none { measurement_on(line) is none }
   claim if succeeds and result is some((level, reading)) {
-    measurement_on(line) is some(said) and said.level == level and identical(said.code, reading)
+    measurement_on(line) is some(said) and said.level == level and identical(said.reading, reading)
   }
 
   if line.trim().find('\r') is not none { fail BadLine.ending }

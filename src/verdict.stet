@@ -52,13 +52,13 @@ pub proof fn every_reading_is_met(approved: Approved, lines: [List<u8>], at: Int
   require is_curve_of(approved.curve, lines) and 0 <= at < lines.size
 
   claim if measurement_on(lines[at]) is some(measured) {
-    (F64(approved.registers.output(measured.level)) - measured.code).abs() <= 1.000000001
+    (F64(approved.registers.output(measured.level)) - measured.reading).abs() <= 1.000000001
   }
 
   if measurement_on(lines[at]) is some(measured) {
     range_holds_reading(lines, at, measured)
     spec output = F64(approved.registers.output(measured.level))
-    near_both_ends(output, approved.curve.targets[measured.level], measured.code)
+    near_both_ends(output, approved.curve.targets[measured.level], measured.reading)
   }
 }
 
