@@ -10,10 +10,14 @@ import ./curve { Target }
 // hours.
 const steps_per_code = 8
 
+// A level has at most the step that's nearest its target, the steps within a code on either side of
+// that, and the nearest half. The search needs a bound to show that its indexes fit in 32 bits.
+pub const max_candidates = 1 + 2 * steps_per_code + 1
+
 // Returns the knots that are within the tolerance at their own level, by rising output. If there
 // are none, it returns the closest, since the first and last levels need a knot whatever happens.
 pub fn candidates(level: Level, target: Target) -> List<Knot> {
-  claim 1 <= result.size <= 18
+  claim 1 <= result.size <= max_candidates
   claim every knot in result { is_candidate(knot, level) }
 
   var outputs: List<OutputBits> = [nearest_output(target.middle())]

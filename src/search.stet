@@ -6,7 +6,7 @@
 part search_facts
 
 import parallel
-import ./candidates { candidates, is_candidate }
+import ./candidates { candidates, is_candidate, max_candidates }
 import ./cone { Cone }
 import ./controller { Knot, Line, Registers, is_writable, knot_count, level_count, span_count }
 import ./curve { Curve, Target }
@@ -128,7 +128,7 @@ fn Graph.add_level(edit self, targets: [Target], level: Size) {
 
 fn Graph.add_stage(edit self, level: Size, take knots: List<Knot>, all_routes: [Routes]) {
   proved require @is_built_from(level + 1)
-    and 1 <= knots.size <= 18
+    and 1 <= knots.size <= max_candidates
     and all_routes.size == knots.size
   proved require every knot in knots { is_candidate(knot, level) }
   proved require every routes in all_routes { @starts_at(routes, level) }

@@ -43,7 +43,7 @@ spec fn Graph.starts_at(self, routes: Routes, level: Int) -> Bool {
 spec fn Graph.is_built_from(self, lowest: Int) -> Bool {
   0 <= lowest <= @stages.size <= 1024
     and @knots.size == @onward.size == @next.size == @levels.size
-    and @levels.size <= 18 * (@stages.size - lowest)
+    and @levels.size <= max_candidates * (@stages.size - lowest)
     and (every level in lowest..@stages.size { is_stage(@stages[level], @levels, @top(), level) })
     and (every index in 0..@levels.size { is_candidate(@knots[index], @levels[index]) })
     and (every index in 0..@levels.size {
