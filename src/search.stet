@@ -21,7 +21,7 @@ pub fn propose(curve: Curve) -> Registers {
 // This is more than all the spans that fit can cost together, which is under 2 for each level.
 fn miss_cost(width: Int) -> F32 { F32(16 * level_count * width * width) }
 
-// Lane n has the cheapest way that's been found to the last level with n spans to go, and the
+// Lane n has the cheapest way that's been found to the top level with n spans to go, and the
 // candidate that it goes through. All the lanes are worked on at once, as a vector.
 type Routes { cost: Costs, via: [u32; knot_count] }
 type Costs = [F32; knot_count]
@@ -70,7 +70,7 @@ type Stage {
   least_onward: Costs = no_routes.cost,
 }
 
-// The candidates of the levels that are done, which are added from the last level down.
+// The candidates of the levels that are done, which are added from the top level down.
 type Graph {
   stages: List<Stage>,  // This is by level, and the other lists are by candidate.
   knots: List<Knot> = [],
@@ -86,9 +86,9 @@ fn cheapest_path(targets: [Target]) -> [Knot; knot_count] {
   claim every i in 0..15 { result[i].input.to_f32() < result[i + 1].input.to_f32() }
   claim every knot in result { is_writable(knot.input) and is_writable(knot.output) }
 
-  var graph = Graph { stages: List.filled(targets.size, Stage {}) }
-  for level in reverse 0..targets.size {
-    // Each candidate that's been added leads on to the last level, which the walk below relies on.
+  var graph = Graph.of_top_level(targets)
+  for level in reverse 0..targets.size - 1 {
+    // Each candidate that's been added leads on to the top level, which the walk below relies on.
     invariant graph.stages.size == targets.size and graph.is_built_from(level)
 
     graph.add_level(targets, level)
@@ -112,12 +112,39 @@ fn cheapest_path(targets: [Target]) -> [Knot; knot_count] {
   path
 }
 
+// Returns a graph that has only the top level, where every route ends.
+//
+// A knot there has no spans to go, so it only has a cost in lane 0, which is its own squared error.
+// At any other level, a knot is judged with the span that starts on it. None starts here, so these
+// are judged with the span that ends on them, and one that's out of tolerance makes that a miss.
+// Spans that fit go by `onward` and those that miss by `best`, so such a knot is left out of the
+// first and kept in the second.
+fn Graph.of_top_level(targets: [Target]) -> Graph {
+  proved require 1 <= targets.size <= level_count
+  claim result.stages.size == targets.size and result.is_built_from(targets.size - 1)
+
+  top = targets.size - 1
+  knots = candidates(top, targets[top])
+  all_routes = knots.map(knot => {
+    var ending = no_routes
+    ending.cost[0] = Cone.new(knot.output.to_f32(), targets[top]).least_squared_error()
+    ending
+  })
+
+  var graph = Graph { stages: List.filled(targets.size, Stage {}) }
+  graph.add_stage(top, knots, all_routes)
+  for index, knot in graph.knots {
+    if not targets[top].accepts(knot.output.to_f32()) { graph.onward[index] = no_routes.cost }
+  }
+
+  graph
+}
+
 fn Graph.add_level(edit self, targets: [Target], level: Size) {
-  proved require @stages.size == targets.size and @is_built_from(level + 1)
+  proved require @stages.size == targets.size and level < @top() and @is_built_from(level + 1)
   claim @stages.size == targets.size and @is_built_from(level)
 
-  var fallback = @routes_that_miss(level)
-  if level == targets.size - 1 { fallback.cost[0] = 0.0 }  // Every route ends here.
+  fallback = @routes_that_miss(level)
 
   // Spans only lead to later levels, so one level's candidates don't depend on each other.
   knots = candidates(level, targets[level])
@@ -155,12 +182,11 @@ fn Graph.add_stage(edit self, level: Size, take knots: List<Knot>, all_routes: [
 
 // A span that's allowed to miss can end on any later level, so there's always some route.
 simd fn Graph.routes_that_miss(self, level: Size) -> Routes {
-  proved require @is_built_from(level + 1)
+  proved require level < @top() and @is_built_from(level + 1)
   claim @starts_at(result, level)
 
-  if level == @stages.size - 1 { return no_routes }
-
-  // Until a lane has a cost, it goes to the next level, or straight to the last if it has to.
+  // Until a lane has a cost, it goes to the nearest level from which it could finish. That's the
+  // next one, or the top if it has no spans to go from there.
   var routes = Routes { ..no_routes, via: @stages[level + 1].best.via }
   routes.via[0] = @stages[@stages.size - 1].best.via[0]
   for width in 1..@stages.size - level {
@@ -211,12 +237,6 @@ simd fn Graph.cheapest_routes(
         if not cone.might_fit(end.output.to_f32()) { continue }
         cost = cone.squared_error(end.output.to_f32())
         if not routes.would_gain(cost, @onward[index]) { continue }
-
-        // No span starts at the last level, so that's part of the one that ends there.
-        if width == targets.size - 1 and not targets[width].accepts(end.output.to_f32()) {
-          continue
-        }
-
         if fits(start, end, targets[..width]) {
           routes.merge(cost, @onward[index], [u32(index); knot_count])
         }
