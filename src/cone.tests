@@ -1,6 +1,7 @@
 import half { F16 }
-import ./controller { Knot, Line }
+import ./controller { Line }
 import ./curve { Target }
+import ./samples { rounded_knot }
 
 type CodeBits = u16 where it <= 0x63FE  // These are the halves from 0 to 1023.
 type Eighths = Int where 0 <= it <= 8 * 1023
@@ -8,7 +9,7 @@ type Width = Int where 1 <= it <= 1023
 
 // Each level's readings are a code either side of the controller's output, so only this span fits.
 fn keeps_span(first: F32, last: F32, width: Int) -> Bool {
-  (start, end) = (Knot.rounded(0.0, first), Knot.rounded(F32(width), last))
+  (start, end) = (rounded_knot(0.0, first), rounded_knot(F32(width), last))
   var cone = Cone.new(start.output.to_f32(), tightest(start.output.to_f32()))
   for level in 1..width {
     cone.extend(tightest(Line.between(start, end).at(F32(level))))

@@ -15,10 +15,6 @@ pub type SpanIndex = Int where 0 <= it < span_count
 // Both registers are in codes.
 pub data Knot { input: F16, output: F16 }
 
-pub fn Knot.rounded(input: F32, output: F32) -> Knot {
-  Knot { input: F16.from_f32(input), output: F16.from_f32(output) }
-}
-
 // A bank of registers that the controller can safely interpolate.
 pub type Registers { pub readonly knots: [Knot; knot_count] }
   claim is_well_formed(@knots)

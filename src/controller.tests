@@ -1,11 +1,12 @@
 import half { F16 }
 import random
 import ./plain_controller { model_output, one, rounded, units }
+import ./samples { rounded_knot }
 
 // The inputs are 0, 64, 128 … 896 and 1023, and each output equals its input.
 fn diagonal() -> [Knot; knot_count] {
-  var knots = [Knot.rounded(1023.0, 1023.0); knot_count]
-  for i in 0..span_count { knots[i] = Knot.rounded(F32(64 * i), F32(64 * i)) }
+  var knots = [rounded_knot(1023.0, 1023.0); knot_count]
+  for i in 0..span_count { knots[i] = rounded_knot(F32(64 * i), F32(64 * i)) }
   knots
 }
 
@@ -17,15 +18,15 @@ fn accepts_with(index: Int, knot: Knot) -> Bool {
 
 test "inputs have to run from zero to the top level" {
   expect Registers.of(diagonal()) is not none
-  expect not accepts_with(0, Knot.rounded(1.0, 0.0))
-  expect not accepts_with(15, Knot.rounded(1022.5, 1023.0))
-  expect not accepts_with(15, Knot.rounded(1024.0, 1023.0))
+  expect not accepts_with(0, rounded_knot(1.0, 0.0))
+  expect not accepts_with(15, rounded_knot(1022.5, 1023.0))
+  expect not accepts_with(15, rounded_knot(1024.0, 1023.0))
 }
 
 test "a span can't be reversed, or become empty by rounding" {
-  expect not accepts_with(9, Knot.rounded(500.0, 576.0))
-  expect not accepts_with(9, Knot.rounded(512.2, 576.0))
-  expect accepts_with(9, Knot.rounded(512.3, 576.0))
+  expect not accepts_with(9, rounded_knot(500.0, 576.0))
+  expect not accepts_with(9, rounded_knot(512.2, 576.0))
+  expect accepts_with(9, rounded_knot(512.3, 576.0))
 }
 
 test "a register can't be negative, infinite or a NaN" {
@@ -43,10 +44,10 @@ test "each level is in one span, and a knot's level gives its output" {
 
 test "each step is rounded, worked by hand" {
   // A third becomes 1365/4096. Times 1000 that's 333.25195, which becomes 333.25.
-  expect Line.between(Knot.rounded(0.0, 0.0), Knot.rounded(3.0, 1000.0)).at(1.0) == 333.25
+  expect Line.between(rounded_knot(0.0, 0.0), rounded_knot(3.0, 1000.0)).at(1.0) == 333.25
 
   // Halves above 512 are 0.5 apart, so 600.25 and 600.75 are ties, and go to the even neighbor.
-  line = Line.between(Knot.rounded(0.0, 600.0), Knot.rounded(4.0, 601.0))
+  line = Line.between(rounded_knot(0.0, 600.0), rounded_knot(4.0, 601.0))
   expect line.at(1.0) == 600.0 and line.at(3.0) == 601.0
 }
 
@@ -85,7 +86,7 @@ test "rounding goes to the nearest half, and a tie to the even one" {
 
 test "every fraction of the way between two whole levels matches the model" {
   for run in 1..level_count {
-    line = Line.between(Knot.rounded(0.0, 0.0), Knot.rounded(F32(run), 1.0))
+    line = Line.between(rounded_knot(0.0, 0.0), rounded_knot(F32(run), 1.0))
     for level in 0..run {
       expect F64(line.at(F32(level))) * F64(one) == F64(rounded(level * one, run))
     }

@@ -3,6 +3,7 @@
 import half { F16 }
 import ./controller { Knot, Line }
 import ./curve { Target }
+import ./samples { rounded_knot }
 
 // Every half from 0 to 1023, in order.
 const halves: List<F64> = List.filled_by(0x63FF, bits => F64(F16.from_bits(u16(bits)).to_f32()))
@@ -34,7 +35,7 @@ pub fn plain_outputs(target: Target) -> List<F64> {
 pub fn plain_knots(targets: [Target]) -> List<(Int, Knot)> {
   var knots = List<(Int, Knot)>()
   for level, target in targets {
-    for code in plain_outputs(target) { knots.push((level, Knot.rounded(F32(level), F32(code)))) }
+    for code in plain_outputs(target) { knots.push((level, rounded_knot(F32(level), F32(code)))) }
   }
 
   knots

@@ -1,14 +1,19 @@
-// Curves and registers that several modules' tests share.
+// Knots, curves and readings that several modules' tests share.
+import half { F16 }
 import ./brightness { Brightness }
 import ./codes { Codes }
 import ./controller { Knot, Registers, knot_count, level_count, span_count }
 import ./curve { Curve, Target }
 import ./readings { Readings }
 
+pub fn rounded_knot(input: F32, output: F32) -> Knot {
+  Knot { input: F16.from_f32(input), output: F16.from_f32(output) }
+}
+
 // The inputs are 0, 64, 128 … 896 and 1023, and each output equals its input.
 pub fn diagonal_registers() -> Registers {
-  var knots = [Knot.rounded(1023.0, 1023.0); knot_count]
-  for i in 0..span_count { knots[i] = Knot.rounded(F32(64 * i), F32(64 * i)) }
+  var knots = [rounded_knot(1023.0, 1023.0); knot_count]
+  for i in 0..span_count { knots[i] = rounded_knot(F32(64 * i), F32(64 * i)) }
   Registers.of(knots) else panic("the diagonal is well formed")
 }
 

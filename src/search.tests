@@ -4,7 +4,7 @@ import ./curve { Curve, Target }
 import ./plain_controller { model_output, one, units }
 import ./plain_search { can_fit, is_close, plain_knots }
 import ./report
-import ./samples { curve_of }
+import ./samples { curve_of, rounded_knot }
 import ./spans { error_at }
 import ./verdict { Refusal, approve }
 
@@ -123,9 +123,9 @@ fn expect_best_path(targets: [Target]) {
 fn random_registers(edit rng: random.Rng) -> Registers {
   var levels = List.filled_by(1022, i => i + 1)
   rng.shuffle(edit levels)
-  var knots = [Knot.rounded(0.0, 0.0); knot_count]
+  var knots = [rounded_knot(0.0, 0.0); knot_count]
   for i, level in [0] + levels[..14].sorted() + [1023] {
-    knots[i] = Knot.rounded(F32(level), F32(rng.below(8 * 1023 + 1)) / 8.0)
+    knots[i] = rounded_knot(F32(level), F32(rng.below(8 * 1023 + 1)) / 8.0)
   }
 
   Registers.of(knots) else panic("the levels are distinct")
