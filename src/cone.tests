@@ -1,9 +1,8 @@
 import half { F16 }
 import ./controller { Line }
 import ./curve { Target }
-import ./samples { rounded_knot }
+import ./samples { CodeBits, rounded_knot }
 
-type CodeBits = u16 where it <= 0x63FE  // These are the halves from 0 to 1023.
 type Eighths = Int where 0 <= it <= 8 * 1023
 type Width = Int where 1 <= it <= 1023
 
@@ -25,7 +24,11 @@ test "a span that fits is never ruled out" (first: Eighths, last: Eighths, width
   expect keeps_span(F32(first) / 8.0, F32(last) / 8.0, width)
 }
 
-test "nor is one between any two halves" (first: CodeBits, last: CodeBits, width: Width) {
+test "a span that fits between any two halves is never ruled out" (
+  first: CodeBits,
+  last: CodeBits,
+  width: Width,
+) {
   expect keeps_span(F16.from_bits(first).to_f32(), F16.from_bits(last).to_f32(), width)
 }
 

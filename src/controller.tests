@@ -1,23 +1,16 @@
 import half { F16 }
 import random
 import ./plain_controller { model_output, one, rounded, units }
-import ./samples { rounded_knot }
-
-// The inputs are 0, 64, 128 … 896 and 1023, and each output equals its input.
-fn diagonal() -> [Knot; knot_count] {
-  var knots = [rounded_knot(1023.0, 1023.0); knot_count]
-  for i in 0..span_count { knots[i] = rounded_knot(F32(64 * i), F32(64 * i)) }
-  knots
-}
+import ./samples { CodeBits, diagonal_knots, diagonal_registers, rounded_knot }
 
 fn accepts_with(index: Int, knot: Knot) -> Bool {
-  var knots = diagonal()
+  var knots = diagonal_knots()
   knots[index] = knot
   Registers.of(knots) is not none
 }
 
 test "inputs have to run from zero to the top level" {
-  expect Registers.of(diagonal()) is not none
+  expect Registers.of(diagonal_knots()) is not none
   expect not accepts_with(0, rounded_knot(1.0, 0.0))
   expect not accepts_with(15, rounded_knot(1022.5, 1023.0))
   expect not accepts_with(15, rounded_knot(1024.0, 1023.0))
@@ -31,12 +24,12 @@ test "a span can't be reversed, or become empty by rounding" {
 
 test "a register can't be negative, infinite or a NaN" {
   bits = each(u16(0x8000), 0xBC00, 0x7C00, 0xFC00, 0x7E00)
-  expect not accepts_with(3, Knot { ..diagonal()[3], output: F16.from_bits(bits) })
-  expect not accepts_with(0, Knot { ..diagonal()[0], input: F16.from_bits(bits) })
+  expect not accepts_with(3, Knot { ..diagonal_knots()[3], output: F16.from_bits(bits) })
+  expect not accepts_with(0, Knot { ..diagonal_knots()[0], input: F16.from_bits(bits) })
 }
 
 test "each level is in one span, and a knot's level gives its output" {
-  registers = Registers.of(diagonal()) else panic("the diagonal is well formed")
+  registers = diagonal_registers()
   for level in 0..level_count { expect registers.span_of(level) == min(level / 64, 14) }
   for level in 0..=896 { expect registers.output(level) == F32(level) }
   expect registers.output(1023) == 1023.0
@@ -50,9 +43,6 @@ test "each step is rounded, worked by hand" {
   line = Line.between(rounded_knot(0.0, 600.0), rounded_knot(4.0, 601.0))
   expect line.at(1.0) == 600.0 and line.at(3.0) == 601.0
 }
-
-// The bits of a half from 0 to 1023.
-type CodeBits = u16 where it <= 0x63FE
 
 test "interpolation matches a model in whole numbers" (
   a: CodeBits,
@@ -97,7 +87,7 @@ test "a whole bank matches the model, wherever its knots are" (seed: u64) {
   var rng = random.new(seed), inputs = Set.of([0, 0x63FE])
   while inputs.size < knot_count { inputs.add(0x63FE - rng.below(0x2000)) }  // These are from 4 up.
 
-  var knots = diagonal()
+  var knots = diagonal_knots()
   for i, input in inputs.keys().sorted() {
     knots[i] = Knot {
       input: F16.from_bits(u16(input)),

@@ -32,7 +32,7 @@ test "when all is well, the three worst spans are highlighted" {
   expect report_with([]).ends_with("\nEvery level matches the curve exactly.\n")
 }
 
-test "otherwise it's every span that misses, and no others" {
+test "when some spans miss, those are highlighted, and no others" {
   report = report_with([(10, 2.0), (70, 0.9), (200, 1.0001), (300, -7.0), (700, 3.0)])
   expect report.ends_with("""
     Not every level is within one code. Measure these spans again:

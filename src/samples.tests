@@ -6,15 +6,22 @@ import ./controller { Knot, Registers, knot_count, level_count, span_count }
 import ./curve { Curve, Target }
 import ./readings { Readings }
 
+// The bits of a half from 0 to 1023.
+pub type CodeBits = u16 where it <= 0x63FE
+
 pub fn rounded_knot(input: F32, output: F32) -> Knot {
   Knot { input: F16.from_f32(input), output: F16.from_f32(output) }
 }
 
 // The inputs are 0, 64, 128 … 896 and 1023, and each output equals its input.
-pub fn diagonal_registers() -> Registers {
+pub fn diagonal_knots() -> [Knot; knot_count] {
   var knots = [rounded_knot(1023.0, 1023.0); knot_count]
   for i in 0..span_count { knots[i] = rounded_knot(F32(64 * i), F32(64 * i)) }
-  Registers.of(knots) else panic("the diagonal is well formed")
+  knots
+}
+
+pub fn diagonal_registers() -> Registers {
+  Registers.of(diagonal_knots()) else panic("the diagonal is well formed")
 }
 
 // A curve with one reading at each level.

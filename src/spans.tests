@@ -1,5 +1,5 @@
 import ./curve { Target }
-import ./samples { diagonal_curve, diagonal_registers, rounded_knot }
+import ./samples { diagonal_curve, diagonal_knots, diagonal_registers, rounded_knot }
 
 test "a span's worst level is the first of equals" {
   curve = diagonal_curve([(63, 9.0), (70, 0.5), (80, -0.5), (128, 9.0)])
@@ -8,7 +8,7 @@ test "a span's worst level is the first of equals" {
 }
 
 test "a span that lies between two levels isn't listed" {
-  var knots = diagonal_registers().knots
+  var knots = diagonal_knots()
   (knots[1], knots[2]) = (rounded_knot(64.25, 64.25), rounded_knot(64.75, 64.75))
   found = all_spans(Registers.of(knots) else panic("the inputs rise"), diagonal_curve([]))
   expect found[..2].map(span => (span.index, span.first, span.last)) == [(0, 0, 64), (2, 65, 191)]
