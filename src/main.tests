@@ -838,3 +838,20 @@ test "a calibration's readings are kept, even if they're named as the backup" wi
     expect read_file("c.txt") == five_readings and read_file("old.hex") == old_registers
   })
 }
+
+test "--help describes each argument" with scenarios {
+  stdout = """
+    usage: gamma-knots [options] CURVE REGISTERS
+    Fits sixteen half-precision gamma knots to a measured curve, and writes them as hex.
+      CURVE          lines of a level (0 to 1023) and its reading in codes; - is standard input
+      REGISTERS      where to write the hex, if every level is within one code
+      --gamma G      calibrate to this gamma (1 to 3), from readings of the panel's brightness
+      --backup FILE  copy the old registers here before they're replaced
+      -h, --help
+
+    """
+
+  with_tool(() => {
+    expect run_command("--help") == CommandResult { exit_code: 0, stdout }
+  })
+}

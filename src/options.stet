@@ -16,10 +16,14 @@ pub Options is cli.Cli {
   curve as "CURVE", registers as "REGISTERS", gamma as "--gamma G", backup as "--backup FILE"
 }
 
-// Gives one message for a G that's out of range and for one that isn't a number. The library's
-// advice for the second has examples that are out of range.
+data GammaAlone is cli.Cli { gamma: Gamma }
+
+// For a G that isn't a number, the library's advice has examples that are out of range. So this
+// swaps it for the error that a G of 0 gets, which has Gamma's own message.
 pub fn reworded(error: cli.Error) -> cli.Error {
-  is_bad_gamma = error.name == "--gamma" and error.reason is :bad_float | :invalid
-  if not is_bad_gamma { return error }
-  cli.invalid("gamma-knots", "--gamma: has to be a number from 1 to 3")
+  if error.name == "--gamma" and error.reason is :bad_float {
+    _ = cli.parse<GammaAlone>("gamma-knots", ["--gamma=0"]) catch advice { return advice }
+  }
+
+  error
 }

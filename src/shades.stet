@@ -3,7 +3,7 @@ import ./brightness { Brightness }
 import ./controller { Level, level_count, top_level }
 import ./meaning { is_plausible, range_at }
 
-pub type Gamma = F64 where 1.0 <= it <= 3.0
+pub type Gamma = F64 where 1.0 <= it <= 3.0, "has to be a number from 1 to 3"
 
 // A shade is rounded to twelve places, which is just coarser than the error in its floats. So one
 // that's exactly a whole level stays so. If it fell short, the correction for that level would step
