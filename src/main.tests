@@ -7,52 +7,12 @@ import server/scenarios {
   CommandResult, check_all_or_nothing, main_host, power_loss, read_file, run_command,
   set_disk_fault, start_command, write_file,
 }
-
-// A curve that climbs from 512 to 1016 in steps, with a corner at each of these levels. Only one
-// set of inputs can fit it, and bright levels have few candidates, so the search is quick.
-const corners = [0, 64, 128, 192, 256, 320, 384, 448, 512, 576, 640, 704, 768, 832, 896, 1023]
-
-fn stairs() -> Text {
-  var text = ""
-  for i, level in corners { text.add("{level} {512 + (i + 1) / 2 * 63}\n") }
-  text
+import ./end_to_end/fixtures {
+  bad_white, brightness, contradictory, earlier_backup, five_readings, mistyped, old_registers,
+  panel, squared, squared_sum, stairs, steep, stray_gamma, tight_stairs, zigzag,
 }
 
-// Readings that are two codes apart leave each level one candidate, so the search is quicker still.
-fn tight_stairs() -> Text {
-  var text = ""
-  for i, level in corners {
-    code = if i == 15 { 864 } else { 513 + (i + 1) / 2 * 32 }
-    text.add("{level} {code - 1}\n{level} {code + 1}\n")
-  }
-
-  text
-}
-
-// No output is within a code of both readings at level 100.
-fn contradictory() -> Text { stairs() + "100 575\n100 581\n" }
-
-// What an earlier run left in old.hex.
-const old_registers = """
-  0000 0000
-  5440 5440
-  5840 5840
-  5A60 5A60
-  5C40 5C40
-  5D50 5D50
-  5E60 5E60
-  5F70 5F70
-  6040 6040
-  60C8 60C8
-  6150 6150
-  61D8 61D8
-  6260 6260
-  62EA 62EA
-  6374 6374
-  63FE 63FE
-
-  """
-
+// Runs the scene on a machine that has the tool and these files.
 fn with_tool(scene: fn()) {
   scenarios.run(
     main,
@@ -71,11 +31,43 @@ fn failure(exit_code: u8, message: Str) -> CommandResult {
   CommandResult { exit_code, stderr: "gamma-knots: {message}\n" }
 }
 
+fn without_report(result: CommandResult) -> CommandResult { CommandResult { ..result, stdout: "" } }
+
+// The sum stands for a whole report or register file.
+fn sum_of(text: Str) -> Text { codec.hex(sha256.sha256(text)) }
+
+// Runs a command that has to succeed, and returns its report.
+fn report_of(command: Str, input: Str = "") -> Text {
+  result = run_command(command, input)
+  expect result.exit_code == 0 and result.stderr == ""
+  result.stdout
+}
+
+fn expect_written(command: Str, report_sum: Str, input: Str = "") {
+  expect sum_of(report_of(command, input)) == report_sum
+}
+
+// Runs a command that has to be refused for this miss, and returns its report.
+fn refusal_of(command: Str, miss: Str, input: Str = "") -> Text {
+  result = run_command(command, input)
+  expect without_report(result) == failure(1, "no registers were written: {miss}")
+  result.stdout
+}
+
+// Whatever the register file is, it's the curve that's reported, and no file is made or changed.
+fn expect_bad_curve(curve: Str, message: Str, options: Str = "") {
+  (source, output) = (each("c.txt", "-"), each("out.hex", "old.hex", "good", "c.txt"))
+  with_tool(() => {
+    write_file("c.txt", curve)
+    before = read_file("./{output}")
+    expect run_command("{options}{source} {output}", input: curve) == failure(2, message)
+    expect read_file("./{output}") == before
+  })
+}
+
 test "a curve that fits is written, from a file or from standard input" with scenarios {
   with_tool(() => {
-    written = run_command("good new.hex")
-    expect written.exit_code == 0 and written.stderr == ""
-    expect written.stdout.contains("\nEvery level is within one code.")
+    expect report_of("good new.hex").contains("\nEvery level is within one code.")
     hex = read_file("new.hex") else ""
     expect hex.lines().size == 16
     expect hex.starts_with("0000 6000\n5400 607E\n5800 607E\n") and hex.ends_with("63FE 63F0\n")
@@ -89,15 +81,12 @@ test "a curve that fits is written, from a file or from standard input" with sce
   })
 }
 
-const panel: [u8] = embed "../examples/panel.txt"
-
 test "the example in README.md gives what it shows" with scenarios {
   with_tool(() => {
     write_file("panel.txt", panel)
-    written = run_command("panel.txt panel.hex")
-    expect written.exit_code == 0
+    report = report_of("panel.txt panel.hex")
     expect (read_file("panel.hex") else "").lines()[1] == "54C0 40C0"
-    expect written.stdout.ends_with("""
+    expect report.ends_with("""
       Every level is within one code. The worst spans are:
         span 1 (levels 76-157) is off by 0.993 at level 76
         span 5 (levels 382-453) is off by 0.938 at level 382
@@ -109,11 +98,8 @@ test "the example in README.md gives what it shows" with scenarios {
 
 test "a refusal names the span, and writes nothing" with scenarios {
   with_tool(() => {
-    refused = run_command("bad old.hex")
-    expect refused.exit_code == 1
     miss = "span 1 (levels 65-126) is off by 6.000 at level 100"
-    expect refused.stderr == "gamma-knots: no registers were written: {miss}\n"
-    expect refused.stdout.ends_with("Measure these spans again:\n  {miss}\n")
+    expect refusal_of("bad old.hex", miss).ends_with("Measure these spans again:\n  {miss}\n")
     expect read_file("old.hex") == old_registers
     expect run_command("bad new.hex").exit_code == 1 and read_file("new.hex") is none
   })
@@ -122,19 +108,11 @@ test "a refusal names the span, and writes nothing" with scenarios {
 test "if only white misses, only the last two levels have to be measured again" with scenarios {
   set_time_limit(120s)
 
-  curve = """
-    0 0;128 64;192 128;256 160;320 256;384 304;448 400;512 448;576 560;640 608;704 720;768 752
-    832 863;894 894;1022 1022;1023 1021.8;1023 1024
-    """
-
   with_tool(() => {
-    refused = run_command("- new.hex", input: curve.replace(";", "\n"))
     miss = "span 14 (levels 1022-1023) is off by 1.200 at level 1023"
-    expect CommandResult { ..refused, stdout: "" }
-      == failure(1, "no registers were written: {miss}")
+    report = refusal_of("- new.hex", miss, input: bad_white)
     expect read_file("new.hex") is none
-    expect sum_of(refused.stdout)
-      == "05f191069d6d15c906eaadd8f0aa8f6a83e43b04715f6f187ce6e908b119b4c4"
+    expect sum_of(report) == "05f191069d6d15c906eaadd8f0aa8f6a83e43b04715f6f187ce6e908b119b4c4"
   })
 }
 
@@ -174,28 +152,6 @@ test "nor are they when they only become a curve on their way to standard input"
   })
 }
 
-// A gamma of 2.4 that's read at every 64th level, and is 50 too high at level 192.
-const stray_gamma = """
-  0 0.0
-  64 1.32
-  128 6.97
-  192 68.45
-  256 36.81
-  320 62.88
-  384 97.4
-  448 141.01
-  512 194.28
-  576 257.74
-  640 331.9
-  704 417.2
-  768 514.09
-  832 622.97
-  896 744.24
-  960 878.26
-  1023 1023.0
-
-  """
-
 test "another panel's measurements aren't replaced" with scenarios {
   with_tool(() => {
     write_file("a.txt", "0 0\n1023 1023\n")
@@ -203,17 +159,6 @@ test "another panel's measurements aren't replaced" with scenarios {
     expect run_command("a.txt b.txt")
       == failure(2, "b.txt isn't a register file, so it won't be replaced")
     expect read_file("b.txt") == stray_gamma
-  })
-}
-
-// Whatever the register file is, it's the curve that's reported, and no file is made or changed.
-fn expect_bad_curve(curve: Str, message: Str, options: Str = "") {
-  (source, output) = (each("c.txt", "-"), each("out.hex", "old.hex", "good", "c.txt"))
-  with_tool(() => {
-    write_file("c.txt", curve)
-    before = read_file("./{output}")
-    expect run_command("{options}{source} {output}", input: curve) == failure(2, message)
-    expect read_file("./{output}") == before
   })
 }
 
@@ -255,7 +200,7 @@ test "a bad line is reported first, then a missing end, then a fall, and then a 
 
 test "registers that can't be written exit with 3" with scenarios {
   with_tool(() => {
-    expect CommandResult { ..run_command("good nowhere/new.hex"), stdout: "" }
+    expect without_report(run_command("good nowhere/new.hex"))
       == failure(3, "can't write the registers: \"nowhere/new.hex\": no such file or folder")
   })
 }
@@ -288,19 +233,13 @@ test "a reader that goes away doesn't change the verdict" with scenarios {
   })
 }
 
-const brightness: [u8] = embed "../examples/brightness.txt"
-
-// The sum stands for a whole report.
-fn sum_of(report: Str) -> Text { codec.hex(sha256.sha256(report)) }
-
 test "the calibration in README.md gives what it shows" with scenarios {
   set_time_limit(120s)
 
   with_tool(() => {
     write_file("panel.txt", brightness)
-    written = run_command("--gamma 2.2 panel.txt panel.hex")
-    expect written.exit_code == 0 and written.stderr == ""
-    expect written.stdout.ends_with("""
+    report = report_of("--gamma 2.2 panel.txt panel.hex")
+    expect report.ends_with("""
       Every level is within one code. The worst spans are:
         span 10 (levels 740-799) is off by 0.319 at level 751; readings 704-768
         span 9 (levels 676-739) is off by 0.314 at level 722; readings 640-704
@@ -308,8 +247,7 @@ test "the calibration in README.md gives what it shows" with scenarios {
 
       """)
 
-    expect sum_of(written.stdout)
-      == "029db1a5acbd1b6271bbae9f93e6767384b27e06061e39906faea33130b7aece"
+    expect sum_of(report) == "029db1a5acbd1b6271bbae9f93e6767384b27e06061e39906faea33130b7aece"
     expect (read_file("panel.hex") else "").ends_with("63FE 63FE\n")
   })
 }
@@ -318,9 +256,8 @@ test "straight registers are made as README.md says" with scenarios {
   set_time_limit(120s)
 
   with_tool(() => {
-    written = run_command("- straight.hex", input: "0 0\n1023 1023\n")
-    expect written.exit_code == 0
-    expect written.stdout.ends_with("Every level matches the curve exactly.\n")
+    report = report_of("- straight.hex", input: "0 0\n1023 1023\n")
+    expect report.ends_with("Every level matches the curve exactly.\n")
   })
 }
 
@@ -329,10 +266,12 @@ test "a panel with a crushed black, a dip and a clipped white is calibrated" wit
 
   input = "0,2\n32,1.5\n64,2\n300,182\n320,162\n700,972\n700,992\n960,2002\n1023,2002\n"
   with_tool(() => {
-    written = run_command("--gamma 2 - old.hex", input)
-    expect written.exit_code == 0
-    expect sum_of(written.stdout)
-      == "b7d8949385c0cd117f108a37ccf5cabbd9d6d12becd896949cc44b5999db9d7d"
+    expect_written(
+      "--gamma 2 - old.hex",
+      "b7d8949385c0cd117f108a37ccf5cabbd9d6d12becd896949cc44b5999db9d7d",
+      input,
+    )
+
     expect (read_file("old.hex") else "").ends_with("63FE 6380\n")
   })
 }
@@ -346,26 +285,13 @@ test "neither white nor the correction has to reach 512" with scenarios {
   })
 }
 
-// Its top half zigzags too much for sixteen knots.
-const zigzag = """
-  0 0.2;24 0.36;48 0.8;72 1.49;96 2.43;120 3.61;144 5.02;168 6.66
-  192 8.53;216 10.62;240 12.93;264 15.45;288 18.19;312 21.15;336 24.32;360 27.69
-  384 31.28;408 35.08;432 39.08;456 43.28;480 47.69;504 53.49;528 57.12;552 63.42
-  576 67.35;600 74.15;624 78.38;648 85.68;672 90.21;696 97.99;720 102.81;744 111.09
-  768 116.2;792 124.96;816 130.36;840 139.6;864 145.29;888 155.01;912 160.99;936 171.19
-  960 177.45;984 188.12;1008 194.66;1023 200.2
-  """
-
 test "a refused calibration names the readings to take again, and writes nothing" with scenarios {
   set_time_limit(120s)
 
   with_tool(() => {
-    write_file("c.txt", zigzag.replace(";", "\n"))
-    refused = run_command("--gamma 2.4 c.txt old.hex")
+    write_file("c.txt", zigzag)
     miss = "span 14 (levels 972-1023) is off by 5.641 at level 997; readings 936-1023"
-    expect refused.exit_code == 1
-    expect refused.stderr == "gamma-knots: no registers were written: {miss}\n"
-    expect sum_of(refused.stdout)
+    expect sum_of(refusal_of("--gamma 2.4 c.txt old.hex", miss))
       == "cb4e9b7fb1723db97a6a69f1d81debae4cf3dd69cfb7dd5f1530bc36f54a659e"
     expect read_file("old.hex") == old_registers
   })
@@ -402,26 +328,19 @@ test "only the first thing that's wrong with the brightness is reported" with sc
   expect_bad_curve(curve, message, options: "--gamma {each("2.2", "3")} ")
 }
 
-// The brightness example, with white read once and typed as 1204 for 120.4.
-const mistyped = """
-  0 0.12;64 0.438;128 1.463;192 3.303;256 6.093;320 9.98;384 15.092;448 21.509;512 29.231
-  576 38.173;640 48.171;704 59.011;768 70.477;832 82.396;896 94.685;960 107.375;1023 1204
-  0 0.124;512 29.631;512 29.131
-  """
-
 test "a white that's too far above the highest other level is bad input, after a fall"
     with scenarios {
   (gamma, curve, message) = each(
     ("2.2", mistyped, "white is too far above level 960"),
-    ("2.4", "768 30.2;0 0.1;512 9;1023 120.1;768 29.998", "white is too far above level 768"),
+    ("2.4", "768 30.2\n0 0.1\n512 9\n1023 120.1\n768 29.998", "white is too far above level 768"),
     (
       "2.2",
-      "0 0.1;512 29.2;768 7.05;1023 1204",
+      "0 0.1\n512 29.2\n768 7.05\n1023 1204",
       "the curve falls from level 512 to level 768: it reads 29.2 and then 7.05",
     ),
   )
 
-  expect_bad_curve(curve.replace(";", "\n"), message, options: "--gamma {gamma} ")
+  expect_bad_curve(curve, message, options: "--gamma {gamma} ")
 }
 
 test "it's let through at exactly a quarter, or if that level is below 768" with scenarios {
@@ -461,14 +380,6 @@ fn bad_gamma() -> CommandResult {
   failure(2, "--gamma: has to be a number from 1 to 3 (see --help)")
 }
 
-test "a gamma with a comma is told what 22 is told" with scenarios {
-  with_tool(() => {
-    write_file("c.txt", "0 0.1\n512 26.3\n1023 120.4\n")
-    expect run_command("--gamma {each("22", "2,2")} c.txt out.hex") == bad_gamma()
-    expect read_file("out.hex") is none
-  })
-}
-
 const gamma_pieces = ["0", "1", "2", "3", ".", ",", "-", "+", "e", "x", "_", "nan", "inf", "½"]
 type GammaPiece = Int where 0 <= it < gamma_pieces.size
 
@@ -479,39 +390,12 @@ test "any gamma is either taken, or told the range" (pieces: List<GammaPiece>) w
   with_tool(() => { expect run_command("--gamma={gamma} - new.hex") == expected })
 }
 
-const squared = """
-  0 0.1;128 3.2;256 12.6;384 28.3;512 50.2;640 78.4;768 112.8;896 153.5;1023 200.1
-  """
-
-// The sum of its report with a gamma of 2.2.
-const squared_sum = "9cb1d60e0c22ac2699652c85884094035809cd35c1171c9c8e2e2d15b775c5eb"
-
-// A gamma of 1/2.2, which bends too much near black.
-const steep = """
-  0 0.0;1 43.8;2 60.1;3 72.2;4 82.3;5 91.1;6 99.0;7 106.1
-  8 112.8;9 119.0;10 124.8;11 130.3;12 135.6;13 140.6;14 145.5;15 150.1
-  16 154.6;32 211.8;48 254.7;64 290.2;80 321.2;96 349.0;112 374.3;128 397.7
-  144 419.6;160 440.2;176 459.7;192 478.2;208 495.9;224 512.9;240 529.3;256 545.0
-  272 560.2;288 575.0;304 589.3;320 603.2;336 616.7;352 629.9;368 642.8;384 655.3
-  400 667.6;416 679.6;432 691.3;448 702.9;464 714.2;480 725.3;496 736.2;512 746.9
-  528 757.4;544 767.7;560 777.9;576 787.9;592 797.8;608 807.5;624 817.1;640 826.6
-  656 835.9;672 845.1;688 854.2;704 863.2;720 872.0;736 880.8;752 889.5;768 898.0
-  784 906.5;800 914.8;816 923.1;832 931.3;848 939.4;864 947.4;880 955.3;896 963.2
-  912 971.0;928 978.7;944 986.3;960 993.9;976 1001.4;992 1008.8;1008 1016.2;1023 1023.0
-  """
-
-fn expect_written(command: Str, report_sum: Str, input: Str = "") {
-  written = run_command(command, input)
-  expect written.exit_code == 0 and written.stderr == ""
-  expect sum_of(written.stdout) == report_sum
-}
-
 test "the backup has the last registers that were replaced by different ones" with scenarios {
   set_time_limit(300s)  // It has four whole searches.
 
   with_tool(() => {
-    write_file("panel.txt", squared.replace(";", "\n"))
-    write_file("steep.txt", steep.replace(";", "\n"))
+    write_file("panel.txt", squared)
+    write_file("steep.txt", steep)
 
     expect_written("--gamma 2.2 --backup last.hex panel.txt old.hex", squared_sum)
     first = read_file("old.hex")
@@ -562,7 +446,7 @@ test "nor does an empty one, a device or bad input" with scenarios {
 
   with_tool(() => {
     write_file("empty", "")
-    write_file("earlier.hex", old_registers.replace("5440", "5441"))
+    write_file("earlier.hex", earlier_backup)
     file = each("unmade.hex", "earlier.hex")
     before = read_file("./{file}")
     expect run_command("--backup {file} {operands}").exit_code == exit_code
@@ -574,10 +458,10 @@ test "a backup that can't be written exits with 3, after the report" with scenar
   set_time_limit(120s)
 
   with_tool(() => {
-    write_file("panel.txt", squared.replace(";", "\n"))
+    write_file("panel.txt", squared)
     result = run_command("--gamma 2.2 --backup missing/last.hex panel.txt old.hex")
     expect sum_of(result.stdout) == squared_sum
-    expect CommandResult { ..result, stdout: "" }
+    expect without_report(result)
       == failure(3, "can't write the backup: \"missing/last.hex\": no such file or folder")
     expect read_file("old.hex") == old_registers
   })
@@ -593,8 +477,7 @@ test "so does one that would destroy measurements, or wouldn't be kept" with sce
   with_tool(() => {
     result = run_command("--backup {file} {each("tight", "-")} old.hex", input: tight_stairs())
     expect result.stdout.contains("\nEvery level is within one code.")
-    expect CommandResult { ..result, stdout: "" }
-      == failure(3, "can't write the backup: {file} {reason}")
+    expect without_report(result) == failure(3, "can't write the backup: {file} {reason}")
     expect read_file("old.hex") == old_registers
     expect read_file("tight") == tight_stairs() and read_file("good") == stairs()
   })
@@ -609,7 +492,7 @@ test "a backup that would be the register file is bad input" with scenarios {
   )
 
   with_tool(() => {
-    write_file("panel.txt", squared.replace(";", "\n"))
+    write_file("panel.txt", squared)
     write_file("empty", "")
     expect run_command(arguments) == failure(2, "the backup would be the register file")
     expect read_file("old.hex") == old_registers and read_file("empty") == ""
@@ -631,7 +514,7 @@ test "that's reported last, and only if the register file exists" with scenarios
 const copy_note = "last.hex now holds the registers from before this run\n"
 
 test "a read-only register file doesn't cost the backup" with scenarios {
-  earlier: Text? = each(none, old_registers.replace("5440", "5441"))
+  earlier: Text? = each(none, earlier_backup)
   with_tool(() => {
     if earlier is some(contents) { write_file("last.hex", contents) }
     file_details.chmod("old.hex", 0o444)
@@ -639,7 +522,7 @@ test "a read-only register file doesn't cost the backup" with scenarios {
     result = run_command("--backup last.hex tight old.hex")
     expect read_file("old.hex") == old_registers and read_file("last.hex") == earlier
     expect result.stdout.contains("\nEvery level is within one code.")
-    expect CommandResult { ..result, stdout: "" }
+    expect without_report(result)
       == failure(3, "can't write the registers: \"old.hex\": access is denied")
   })
 }
@@ -674,9 +557,8 @@ test "no permissions can cost the backup, unless the registers are replaced" wit
   set_time_limit(120s)
 
   (file_mode, folder_mode) = (each(0o644, 0o600, 0o444, 0o400, 0o466), each(0o755, 0o555))
-  earlier = old_registers.replace("5440", "5441")
   with_tool(() => {
-    write_file("last.hex", earlier)
+    write_file("last.hex", earlier_backup)
     write_file("panel/old.hex", old_registers)
     file_details.make_symlink("panel/old.hex", "link")
     file_details.chmod("panel/old.hex", file_mode)
@@ -687,7 +569,7 @@ test "no permissions can cost the backup, unless the registers are replaced" wit
     if (file_mode & folder_mode & 0o200) != 0 {
       expect result.exit_code == 0 and read_file("last.hex") == old_registers
     } else {
-      expect result.exit_code == 3 and read_file("last.hex") == earlier
+      expect result.exit_code == 3 and read_file("last.hex") == earlier_backup
       expect read_file("panel/old.hex") == old_registers
       expect result.stderr.ends_with("can't write the registers: \"{name}\": access is denied\n")
     }
@@ -698,16 +580,16 @@ test "whichever call fails, the message ends with the copy just when it's there"
   set_time_limit(300s)
 
   calls_before = each(0..=90)
-  earlier = old_registers.replace("5440", "5441")
   with_tool(() => {
-    write_file("last.hex", earlier)
+    write_file("last.hex", earlier_backup)
     main_host().edit_disk(disk => { disk.failing_calls = [calls_before] })
     result = run_command("--backup last.hex tight old.hex")
     unmet = main_host().edit_disk(disk => replace(edit disk.failing_calls, []))
     if calls_before == 90 { expect not unmet.is_empty() }  // So no call was left out.
 
     has_copy = read_file("last.hex") == old_registers
-    expect has_copy or (read_file("last.hex") == earlier and read_file("old.hex") == old_registers)
+    expect has_copy
+      or (read_file("last.hex") == earlier_backup and read_file("old.hex") == old_registers)
     expect result.stderr.ends_with("; {copy_note}") == (has_copy and result.exit_code != 0)
   })
 }
@@ -717,15 +599,14 @@ test "whatever fails, the old registers are whole in one of the two files" with 
 
   // These share the faults out, as they do without a backup.
   left_out: sim.FaultKind = each(:error, :power_loss, :torn_power_loss)
-  earlier = old_registers.replace("5440", "5441")
   with_tool(() => {
-    write_file("last.hex", earlier)
+    write_file("last.hex", earlier_backup)
     result = simulate(except: [left_out], () => run_command("--backup last.hex tight old.hex"))
     power_loss()
 
     (now, last) = (read_file("old.hex") else "", read_file("last.hex"))
     if now == old_registers {
-      expect result.exit_code != 0 and (last == earlier or last == old_registers)
+      expect result.exit_code != 0 and (last == earlier_backup or last == old_registers)
     } else {
       expect image.is_image(now) and last == old_registers
     }
@@ -820,8 +701,6 @@ test "brightness that has no white is told so, though it also falls" with scenar
   expect_bad_curve("0 50\n512 2\n1022 1\n", message, options: "--gamma 2.2 ")
 }
 
-const five_readings = "0 0.1\n256 5.2\n512 24.9\n768 62.5\n1023 120.1\n"
-
 test "a calibration's readings are kept, even if they're named as the backup" with scenarios {
   set_time_limit(120s)
 
@@ -831,7 +710,7 @@ test "a calibration's readings are kept, even if they're named as the backup" wi
       == failure(2, "the registers would overwrite the curve")
 
     result = run_command("--gamma 2.2 --backup c.txt c.txt old.hex")
-    expect CommandResult { ..result, stdout: "" }
+    expect without_report(result)
       == failure(3, "can't write the backup: c.txt isn't a register file, so it won't be replaced")
     expect sum_of(result.stdout)
       == "765d1ae05314cc5d6e751d48a02bf7ad7265bb564959dc3befa83d6c2375ad4d"
