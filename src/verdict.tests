@@ -5,7 +5,7 @@ test "an error of exactly one code is approved" {
   expect approve(diagonal_registers(), curve).registers == diagonal_registers()
 }
 
-test "the least bit more is refused, at either end and on either side of a knot" {
+test "the least bit over one code is refused, at either end and on either side of a knot" {
   (level, index) = each((0, 0), (63, 0), (64, 1), (1023, 14))
   curve = diagonal_curve([(level, each(1.000001, -1.000001))])
   expect approve(diagonal_registers(), curve) fails Refusal {
