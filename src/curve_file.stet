@@ -123,7 +123,7 @@ fn read_lines<T: Readings>(edit input: io.Reader, take empty: T) -> T {
 }
 
 // Reads until the buffer has the next line feed or the input ends, and returns the line's size.
-fn buffer_line(edit input: io.Reader) -> Size fails io.Error {
+inline fn buffer_line(edit input: io.Reader) -> Size fails io.Error {
   proved require input.end == system.no_limit
   claim never uses files except [files.read]
   claim input.name == old input.name and input.end == old input.end

@@ -1,4 +1,5 @@
-// Parses one line of a file of measurements.
+// Parses one line of a file of measurements. Each unit has its own copy of the loop over the lines,
+// so these functions are only inlined there if they say so.
 import ./controller { Level }
 import ./meaning { fields_of, is_gap, is_understood, measurement_on }
 
@@ -21,7 +22,7 @@ pub table BadLine | message: Str {
 
 // Reads a line such as "512 223.1" or "512,223.1". A # starts a comment. Returns none if the line
 // has no reading.
-pub fn parse_line(line: [u8], unit: Unit) -> (Level, Reading)? fails BadLine {
+pub inline fn parse_line(line: [u8], unit: Unit) -> (Level, Reading)? fails BadLine {
   claim if succeeds { is_understood(line, unit) }
   claim if succeeds and result is none { measurement_on(line) is none }
   claim if succeeds and result is some((level, reading)) {
@@ -42,7 +43,7 @@ pub fn parse_line(line: [u8], unit: Unit) -> (Level, Reading)? fails BadLine {
 
 const separators = ascii_set(" \t,")
 
-fn split_fields(content: [u8]) -> ([u8], [u8])? {
+inline fn split_fields(content: [u8]) -> ([u8], [u8])? {
   claim if result is not none { result == fields_of(content) }
 
   first_end = try content.find_in(separators)
@@ -57,6 +58,6 @@ fn split_fields(content: [u8]) -> ([u8], [u8])? {
   (content[..first_end], second)
 }
 
-fn parse_level(text: [u8]) -> Level? { Level.of(try text.to_int()) }
+inline fn parse_level(text: [u8]) -> Level? { Level.of(try text.to_int()) }
 
-fn parse_reading(text: [u8]) -> Reading? { Reading.of(try text.to_float()) }
+inline fn parse_reading(text: [u8]) -> Reading? { Reading.of(try text.to_float()) }

@@ -32,7 +32,7 @@ pub fn Ranges.new(unit: Unit) -> Ranges {
 }
 
 // Returns the line's level and reading, if it has them.
-pub fn Ranges.add_line(edit self, line: [u8]) -> (Level, Reading)? fails BadLine {
+pub inline fn Ranges.add_line(edit self, line: [u8]) -> (Level, Reading)? fails BadLine {
   claim @lines == if succeeds { old @lines + [line] } else { old @lines }
   claim @unit == old @unit
 
