@@ -1,8 +1,8 @@
-import ./samples { brightness_of }
-import ./shades { Gamma, shades_of }
+import ./samples { shades_from }
+import ./shades { Gamma }
 
 fn codes(text: Str, gamma: Gamma, levels: [Level]) -> List<F64> {
-  curve = correction(shades_of(brightness_of(text), gamma))
+  curve = correction(shades_from(text, gamma))
   levels.map(level => curve.targets[level].low)
 }
 

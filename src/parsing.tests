@@ -1,11 +1,11 @@
 import ./brightness { Brightness }
 import ./codes { Codes }
 import ./curve { Target }
-import ./samples { brightness_of, codes_of }
+import ./samples { brightness_of, codes_of, curve_from }
 
 test "a level and its reading are separated by spaces, tabs or a comma" {
   line = each("5 2.5", "5,2.5", "  5 ,\t2.5 ", "5\t25e-1 # again", "5 2.5#")
-  curve = codes_of("# panel 7;;1023 1023;{line};0 0").curve()
+  curve = curve_from("# panel 7;;1023 1023;{line};0 0")
   expect curve.targets[5] == Target { low: 2.5, high: 2.5 }
 }
 
@@ -19,7 +19,7 @@ test "a level is a whole number in range" {
 
 test "a reading is finite, and within a code of the output range" {
   expect codes_of("5 {each("nan", "inf", "1e999", "-1.01", "1024.01", "x")}") fails BadLine.reading
-  expect codes_of("0 -1;1023 1024").curve().targets[0].low == -1.0
+  expect curve_from("0 -1;1023 1024").targets[0].low == -1.0
 }
 
 test "a brightness is from -1 to 100000" {

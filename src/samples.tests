@@ -4,7 +4,9 @@ import ./brightness { Brightness }
 import ./codes { Codes }
 import ./controller { Knot, Registers, knot_count, level_count, span_count }
 import ./curve { Curve, Target }
+import ./plausibility { check_brightness }
 import ./readings { Readings }
+import ./shades { Gamma, Shades, shades_of }
 
 // The bits of a half from 0 to 1023.
 pub type CodeBits = u16 where it <= 0x63FE
@@ -49,4 +51,17 @@ pub fn brightness_of(text: Str) -> Brightness { with_lines(Brightness.new(), tex
 fn with_lines<T: Readings>(take readings: T, text: Str) -> T {
   for line in text.split(';') { readings.add_line(line) }
   readings
+}
+
+// These two take the same lines, and first check what the program is proved to have checked.
+pub fn curve_from(text: Str) -> Curve {
+  codes = codes_of(text)
+  codes.ranges.check_ends()
+  codes.curve()
+}
+
+pub fn shades_from(text: Str, gamma: Gamma) -> Shades {
+  brightness = brightness_of(text)
+  check_brightness(brightness)
+  shades_of(brightness, gamma)
 }

@@ -1,8 +1,6 @@
-import ./samples { brightness_of }
+import ./samples { shades_from }
 
-fn shade_of(text: Str, level: Level, gamma: Gamma) -> Shade? {
-  shades_of(brightness_of(text), gamma).at[level]
-}
+fn shade_of(text: Str, level: Level, gamma: Gamma) -> Shade? { shades_from(text, gamma).at[level] }
 
 test "a shade is the level at which a perfect panel would be that bright" {
   text = each("0 0;400 25;1023 100", "0 -1;400 24;1023 99", "0 0;400 25e-300;1023 1e-298")
@@ -33,6 +31,6 @@ test "a shade that's exactly a whole level isn't rounded away from it" {
   power = each(1, 2, 3)
   var lines = List<Text>()
   for level in 0..level_count { lines.push("{level} {level.pow(power)}e-5") }
-  shades = shades_of(brightness_of(lines.join(";")), F64(power))
+  shades = shades_from(lines.join(";"), F64(power))
   for level in 0..level_count { expect shades.at[level] == level * one_level }
 }
